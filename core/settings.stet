@@ -1,0 +1,49 @@
+// A volume's settings, and where they put each part of its image.
+//
+// An image is a header, then a tag for each slot, then zeros up to a block boundary, and then the
+// slots, each of which holds one block. All numbers are little-endian.
+
+pub const header_size = 32
+pub const tag_size = 32
+
+const magic = "PASTLES1"
+
+// At both upper limits, an image is about as large as a List can be.
+pub type BlockSize = Int where 32 <= it <= 1 << 16
+pub type BlockCount = Int where 1 <= it <= 1 << 31
+
+pub data Settings {
+  block_count: BlockCount,
+  block_size: BlockSize = 4096,
+
+  // Positions are derived from the salt too, so someone who doesn't know it can't choose paths that
+  // collide and slow the volume down. It's stored in the image, and hides nothing from a reader.
+  salt: [u8; 16] = [0; 16],
+}
+
+pub fn Settings.image_size(self) -> Size { @slots_start() + @block_count * @block_size }
+
+internal fn Settings.slots_start(self) -> Size {
+  (header_size + @block_count * tag_size).round_up(@block_size)
+}
+
+internal fn Settings.header(self) -> List<u8> {
+  var header = copy magic.bytes
+  header.put_le32(u32(@block_size))
+  header.put_le32(u32(@block_count))
+  header.extend(@salt)
+  header
+}
+
+// Returns none if the image doesn't begin with a header.
+internal fn Settings.from_header(image: [u8]) -> Settings? {
+  if image.size < header_size or not image.starts_with(magic) { return none }
+
+  var salt = [u8(0); 16]
+  salt[..].copy_from(image[16..header_size])
+  Settings {
+    block_size: try BlockSize.of(image.load_le32(8)),
+    block_count: try BlockCount.of(image.load_le32(12)),
+    salt,
+  }
+}
