@@ -1,0 +1,78 @@
+fn small_volume(block_count: Int) -> Volume { Volume.new(Settings { block_count, block_size: 32 }) }
+
+// No byte is zero, so a stray one shows up in padding.
+fn letters(size: Size) -> List<u8> { List.filled_by(size, at => u8(at % 26) + 'a') }
+
+test "a file reads back, wherever in a block it ends" {
+  size = each(0..100)
+  var volume = small_volume(8)
+  volume.create("tips/a", letters(size))
+  expect volume.read("tips/a") == letters(size)
+  expect volume.size("tips/a") == size
+  expect volume.free_blocks() == 8 - (16 + 6 + size).ceil_div(32)
+}
+
+test "a path can be longer than a block" {
+  path = "tips/" + "é".repeat(100)
+  var volume = small_volume(8)
+  volume.create(path, "hello")
+  expect volume.paths() == [path]
+  expect volume.read(path) == "hello".bytes
+}
+
+test "the order of arrival leaves no mark" {
+  paths = ["tips/harbor", "tips/mayor", "tips/school"]
+  var sorted = small_volume(9), shuffled = small_volume(9)
+  for path in paths { sorted.create(path, path.repeat(4)) }
+  for at in each([0, 2, 1], [1, 0, 2], [1, 2, 0], [2, 0, 1], [2, 1, 0]) {
+    shuffled.create(paths[at], paths[at].repeat(4))
+  }
+
+  expect shuffled.image() == sorted.image()
+}
+
+test "adding and then deleting a file restores the image" {
+  var volume = small_volume(16)
+  volume.create("kept", letters(200))
+  before = copy volume.image()
+
+  // This takes every free block, so some of the first file's have to move.
+  expect volume.create("gone", letters(9 * 32 - 20)) > 0
+  expect volume.free_blocks() == 0
+  expect volume.read("kept") == letters(200)
+  volume.remove("gone")
+  expect volume.image() == before
+  expect not volume.has("gone") and volume.has("kept")
+}
+
+test "paths are listed in order, by prefix" {
+  var volume = small_volume(8)
+  for path in ["tips/b", "notes", "tips/a", "tips", "tipsy"] { volume.create(path, "") }
+  expect volume.paths() == ["notes", "tips", "tips/a", "tips/b", "tipsy"]
+  expect volume.paths("tips/") == ["tips/a", "tips/b"]
+  expect volume.paths("drafts/").is_empty()
+}
+
+test "a path has only one spelling" {
+  path = each("", "/", "/a", "a/", "a//b", ".", "./a", "a/../b", "..", "a\u{0}b")
+  var volume = small_volume(4)
+  expect volume.create(path, "x") fails :bad_path
+  expect volume.read(path) fails :bad_path
+  expect not volume.has(path)
+}
+
+test "a refused call changes nothing" {
+  var volume = small_volume(4)
+  volume.create("a", "first")
+  before = copy volume.image()
+  expect volume.create("a", "second") fails :already_exists
+  expect volume.create("b", letters(3 * 32 - 16)) fails :full(1)
+  expect volume.remove("b") fails :missing
+  expect volume.read("b") fails :missing
+  expect volume.image() == before
+}
+
+test "a problem says what went wrong" {
+  expect "{Problem.full(2)}" == "the volume is 2 blocks short"
+  expect "{Problem.missing}" == "no file has that path"
+}
