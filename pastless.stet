@@ -64,11 +64,55 @@ pub fn Volume.read(self, path: Str) -> List<u8> fails Problem {
   found.read(@disk, 0, found.size)
 }
 
+// Returns up to `size` bytes from an offset. There are fewer only if the file ends first.
+pub fn Volume.read_at(self, path: Str, offset: Size, size: Size) -> List<u8> fails Problem {
+  found = @existing(path)
+  if offset >= found.size { [] } else { found.read(@disk, offset, min(size, found.size - offset)) }
+}
+
 // Adds a file, unless one already has that path.
 pub fn Volume.create(edit self, path: Str, contents: [u8]) -> ignorable Size fails Problem {
   if @lookup(path) is not none { fail :already_exists }
   @need_room(file.blocks_needed(@disk.settings, path.size, contents.size))
   file.create(edit @disk, path, contents)
+}
+
+// Adds a file, or replaces all the contents of the one that has that path.
+pub fn Volume.write(edit self, path: Str, contents: [u8]) -> ignorable Size fails Problem {
+  found = @lookup(path) else return @create(path, contents)
+  @resize_and_write(found, contents.size, 0, contents)
+}
+
+// Writes at an offset in a file. If that's past its end, the gap is filled with zeros, which take
+// room like any other bytes. Writing no bytes does nothing.
+pub fn Volume.write_at(edit self, path: Str, offset: Size, bytes: [u8]) -> ignorable Size
+    fails Problem {
+  found = @existing(path)
+  if bytes.is_empty() { return 0 }
+  @resize_and_write(found, max(found.size, offset + bytes.size), offset, bytes)
+}
+
+pub fn Volume.append(edit self, path: Str, bytes: [u8]) -> ignorable Size fails Problem {
+  found = @existing(path)
+  @resize_and_write(found, found.size + bytes.size, found.size, bytes)
+}
+
+// Cuts a file short, or extends it with zeros.
+pub fn Volume.resize(edit self, path: Str, size: Size) -> ignorable Size fails Problem {
+  @resize_and_write(@existing(path), size, 0, [])
+}
+
+// Gives a file a path that no file has. Positions come from the path, so this rewrites all the
+// file's blocks, and counts each as a move. It holds a copy of the contents meanwhile.
+pub fn Volume.rename(edit self, from: Str, to: Str) -> ignorable Size fails Problem {
+  found = @existing(from)
+  if @lookup(to) is not none { fail :already_exists }
+  needed = file.blocks_needed(@disk.settings, to.size, found.size)
+  @need_room(needed - found.block_count(@disk.settings))
+
+  contents = found.read(@disk, 0, found.size)
+  shifted_back = found.remove(edit @disk)
+  needed + shifted_back + file.create(edit @disk, to, contents)
 }
 
 pub fn Volume.remove(edit self, path: Str) -> ignorable Size fails Problem {
@@ -81,6 +125,20 @@ fn Volume.lookup(self, path: Str) -> File? fails Problem {
 }
 
 fn Volume.existing(self, path: Str) -> File fails Problem { @lookup(path) else fail :missing }
+
+fn Volume.resize_and_write(
+  edit self,
+  take found: File,
+  size: Int,
+  offset: Size,
+  bytes: [u8],
+) -> Size fails Problem {
+  needed = file.blocks_needed(@disk.settings, found.path_size, size)
+  @need_room(needed - found.block_count(@disk.settings))
+  moves = found.resize(edit @disk, size)
+  found.write(edit @disk, offset, bytes)
+  moves
+}
 
 fn Volume.need_room(self, more_blocks: Int) fails Problem {
   if more_blocks > @disk.free() { fail :full(more_blocks - @disk.free()) }

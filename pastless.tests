@@ -69,7 +69,70 @@ test "a refused call changes nothing" {
   expect volume.create("b", letters(3 * 32 - 16)) fails :full(1)
   expect volume.remove("b") fails :missing
   expect volume.read("b") fails :missing
+  expect volume.append("b", "x") fails :missing
+  expect volume.rename("b", "c") fails :missing
+  expect volume.rename("a", "a") fails :already_exists
+  expect volume.rename("a", "a/") fails :bad_path
+  expect volume.rename("a", "b".repeat(108)) fails :full(1)
+  expect volume.write("a", letters(112)) fails :full(1)
+  expect volume.append("a", letters(107)) fails :full(1)
+  expect volume.write_at("a", 111, "x") fails :full(1)
+  expect volume.write_at("a", 1 << 56, "x") fails :full(_)
+  expect volume.resize("a", 1 << 56) fails :full(_)
   expect volume.image() == before
+}
+
+fn volume_with(path: Str, contents: [u8]) -> Volume {
+  var volume = small_volume(4)
+  volume.create(path, contents)
+  volume
+}
+
+test "what's cut off a file leaves no trace, and doesn't come back" {
+  size = each(0..=100)
+  var volume = volume_with("a", letters(100))
+  volume.resize("a", size)
+  expect volume.image() == volume_with("a", letters(size)).image()
+  volume.resize("a", 100)
+  expect volume.read("a") == letters(size) + List.filled(100 - size, u8(0))
+}
+
+test "replacing a file needs no room for a second copy" {
+  size = each(0, 15, 16, 111)
+  var volume = volume_with("a", "#".repeat(111))
+  expect volume.free_blocks() == 0
+  volume.write("a", letters(size))
+  expect volume.image() == volume_with("a", letters(size)).image()
+}
+
+test "a file that's written in pieces is the same as one that's written whole" {
+  var volume = small_volume(4)
+  volume.write("a", "")
+  for piece in letters(100).chunks(each(1, 7, 32, 33)) { volume.append("a", piece) }
+  expect volume.image() == volume_with("a", letters(100)).image()
+}
+
+test "a write past the end fills the gap with zeros, unless it's empty" {
+  var volume = volume_with("a", "abc")
+  volume.write_at("a", 50, "")
+  expect volume.size("a") == 3
+  volume.write_at("a", 5, "f")
+  volume.write_at("a", 1, "B")
+  expect volume.read("a") == "aBc\u{0}\u{0}f".bytes
+}
+
+test "a read stops at the end of the file" {
+  volume = volume_with("a", letters(100))
+  expect volume.read_at("a", 10, 60) == letters(70)[10..]
+  expect volume.read_at("a", 90, 1 << 56) == letters(100)[90..]
+  expect volume.read_at("a", each(100, 101, 1 << 56), 5).is_empty()
+}
+
+test "a rename works on a full volume, and leaves nothing of the old path" {
+  var volume = volume_with("from-ann", letters(100))
+  expect volume.free_blocks() == 0
+  volume.rename("from-ann", "tip")
+  expect volume.image() == volume_with("tip", letters(100)).image()
 }
 
 test "a problem says what went wrong" {

@@ -83,6 +83,27 @@ pub fn File.remove(self, edit disk: Disk) -> Size {
   @drop_blocks(edit disk, 0, @block_count(disk.settings))
 }
 
+// Cuts the contents short, or extends them with zeros.
+pub fn File.resize(edit self, edit disk: Disk, size: Size) -> Size {
+  had = @block_count(disk.settings)
+  needed = blocks_needed(disk.settings, @path_size, size)
+  moves = if needed > had {
+    @add_blocks(edit disk, had, needed)
+  } else {
+    @drop_blocks(edit disk, needed, had)
+  }
+
+  // What's cut from the new last block would otherwise stay behind in its padding.
+  if size < @size {
+    kept = @contents_start() + size - (needed - 1) * disk.settings.block_size
+    disk.block(@slot_of(disk, needed - 1))[kept..].fill(0)
+  }
+
+  @size = size
+  @write_sizes(edit disk)
+  moves
+}
+
 // Replaces some of the contents, which moves nothing.
 pub fn File.write(self, edit disk: Disk, offset: Size, bytes: [u8]) {
   require offset + bytes.size <= @size
