@@ -1,0 +1,128 @@
+// Runs histories of calls on a volume and on a plain Map, and compares them after every call.
+import pastless { Problem, Settings, Volume }
+import random
+import ./plain { Files }
+
+// There are few paths and little room, so that calls meet the same files and fill the volume.
+table Name | path: Str {
+  short    | "a"
+  inner    | "a/b"
+  accent   | "tips/é"
+  long     | "tips/a path that is longer than the smallest block"
+}
+
+type Length = Int where 0 <= it <= 150
+type SlotCount = Int where 1 <= it <= 24
+type SmallBlock = Int where 32 <= it <= 70
+
+type Call =
+  | create(Name, Length)
+  | write(Name, Length)
+  | write_at(Name, Length, Length)
+  | append(Name, Length)
+  | resize(Name, Length)
+  | rename(Name, Name)
+  | remove(Name)
+
+// No byte is zero, and each step writes different ones.
+fn payload(step: Int, size: Size) -> List<u8> {
+  List.filled_by(size, at => u8((step * 37 + at) % 255 + 1))
+}
+
+fn run_on_volume(edit volume: Volume, call: Call, step: Int) {
+  match call {
+    :create(name, size) => volume.create(name.path, payload(step, size))
+    :write(name, size) => volume.write(name.path, payload(step, size))
+    :write_at(name, offset, size) => volume.write_at(name.path, offset, payload(step, size))
+    :append(name, size) => volume.append(name.path, payload(step, size))
+    :resize(name, size) => volume.resize(name.path, size)
+    :rename(from, to) => volume.rename(from.path, to.path)
+    :remove(name) => volume.remove(name.path)
+  }
+}
+
+fn files_after(settings: Settings, take files: Files, call: Call, step: Int) -> Files
+    fails Problem {
+  match call {
+    :create(name, size) => {
+      if files.has(name.path) { fail :already_exists }
+      files[name.path] = payload(step, size)
+    }
+    :write(name, size) => files[name.path] = payload(step, size)
+    :write_at(name, offset, size) => {
+      edit contents = files.get(name.path) else fail :missing
+      for at, byte in payload(step, size) {
+        contents.grow_to(offset + at + 1, 0)
+        contents[offset + at] = byte
+      }
+    }
+    :append(name, size) => {
+      edit contents = files.get(name.path) else fail :missing
+      contents.extend(payload(step, size))
+    }
+    :resize(name, size) => {
+      edit contents = files.get(name.path) else fail :missing
+      contents.truncate(size)
+      contents.grow_to(size, 0)
+    }
+    :rename(from, to) => {
+      if files.has(from.path) and files.has(to.path) { fail :already_exists }
+      contents = files.swap_remove(from.path) else fail :missing
+      files[to.path] = contents
+    }
+    :remove(name) => _ = files.swap_remove(name.path) else fail :missing
+  }
+
+  excess = plain.blocks_used(settings, files) - settings.block_count
+  if excess > 0 { fail :full(excess) }
+  files
+}
+
+fn expect_agreement(settings: Settings, calls: [Call]) {
+  var volume = Volume.new(settings), files = Files()
+  for step, call in calls {
+    var expected: Problem? = none, actual: Problem? = none
+    { files = files_after(settings, files, call, step) } catch problem { expected = problem }
+    run_on_volume(edit volume, call, step) catch problem { actual = problem }
+    expect actual == expected
+
+    expect volume.image() == plain.image_of(settings, files)
+    expect volume.free_blocks() == settings.block_count - plain.blocks_used(settings, files)
+    expect volume.paths() == files.keys().sorted()
+    for path, contents in files {
+      expect volume.read(path) == contents
+      offset = min(step, contents.size)
+      expect volume.read_at(path, offset, 40) == contents[offset..].first_items(40)
+    }
+  }
+}
+
+test "after any history, the image is the plain one for the files that are left" (
+  block_count: SlotCount,
+  block_size: SmallBlock,
+  salt: [u8; 16],
+  calls: List<Call>,
+) {
+  expect_agreement(Settings { block_count, block_size, salt }, calls)
+}
+
+fn random_call(edit rng: random.Rng) -> Call {
+  (name, other) = (Name.all[rng.below(4)], Name.all[rng.below(4)])
+  (offset, size) = (rng.below(151), rng.below(151))
+  match rng.below(7) {
+    0 => :create(name, size)
+    1 => :write(name, size)
+    2 => :write_at(name, offset, size)
+    3 => :append(name, size)
+    4 => :resize(name, size)
+    5 => :rename(name, other)
+    else => :remove(name)
+  }
+}
+
+test "that also holds through a long history" {
+  block_count = each(7, 16, 40)
+  var rng = random.new(block_count)
+  calls = List.filled_by(1000, _ => random_call(edit rng))
+  expect_agreement(Settings { block_count, block_size: 32 }, calls)
+}

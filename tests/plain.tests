@@ -1,0 +1,55 @@
+// The plain version: the image that some files must have, worked out slowly from the format's
+// description. It calls none of the package's code, and must stay that way.
+import pastless { Settings }
+import sha256
+import splitmix
+
+pub type Files = Map<Text, List<u8>>
+
+data Block { tag: List<u8>, bytes: List<u8>, home: Int, priority: List<u64> }
+
+pub fn blocks_used(settings: Settings, files: Files) -> Int { all_blocks(settings, files).size }
+
+pub fn image_of(settings: Settings, files: Files) -> List<u8> {
+  var slots = List.filled_by<Block?>(settings.block_count, _ => none)
+  for block in all_blocks(settings, files).sorted_by(block => block.priority).reversed() {
+    var slot = block.home
+    while slots[slot] is not none { slot = (slot + 1) % slots.size }
+    slots[slot] = block
+  }
+
+  var image = copy "PASTLES1".bytes
+  image.put_le32(u32(settings.block_size))
+  image.put_le32(u32(settings.block_count))
+  image.extend(settings.salt)
+  for slot in slots { image.extend(slot?.tag else List.filled(32, u8(0))) }
+  while image.size % settings.block_size != 0 { image.push(0) }
+  for slot in slots {
+    image.extend(slot?.bytes else List.filled(settings.block_size, u8(0)))
+  }
+
+  image
+}
+
+fn all_blocks(settings: Settings, files: Files) -> List<Block> {
+  var blocks = List<Block>()
+  for path, contents in files {
+    var record = concat([u64(contents.size).le_bytes(), u64(path.size).le_bytes(), path, contents])
+    while record.size % settings.block_size != 0 { record.push(0) }
+
+    hash = sha256.sha256(concat([settings.salt, path]))
+    (first, second, third) = (hash.load_le64(0), hash.load_le64(8), hash.load_le64(16))
+    var homes = first, ranks = second, number: u64 = 0
+    for bytes in record.chunks(settings.block_size) {
+      number += 1
+      blocks.push(Block {
+        tag: concat([hash[..24], number.le_bytes()]),
+        bytes: copy bytes,
+        home: Int(i128(splitmix.next(edit homes)) * settings.block_count / (1 << 64)),
+        priority: [splitmix.next(edit ranks), first, second, third, number],
+      })
+    }
+  }
+
+  blocks
+}
