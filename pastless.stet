@@ -6,6 +6,7 @@
 
 pub module
 
+import ./core/checker
 import ./core/disk { Disk }
 import ./core/file { File }
 import ./core/settings
@@ -15,6 +16,7 @@ pub type BlockSize = settings.BlockSize
 pub type BlockCount = settings.BlockCount
 
 pub type Settings = settings.Settings
+pub type Damage = checker.Damage
 
 // No problem holds a path, so that logging one can't record who wrote, and when.
 pub type Problem =
@@ -38,6 +40,15 @@ pub type Volume { disk: Disk }
 
 // Returns an empty volume. Its whole image is allocated now.
 pub fn Volume.new(take settings: Settings) -> Volume { Volume { disk: Disk.new(settings) } }
+
+// Returns the volume that has this image, if the image passes `check`.
+pub fn Volume.open(take image: List<u8>) -> Volume fails Damage {
+  Volume { disk: checker.open(image) }
+}
+
+// Rebuilds the volume's files in a fresh image, and fails unless that's the same byte for byte.
+// There are no checksums, so a changed byte in a file's contents just makes it another file.
+pub fn Volume.check(self) fails Damage { checker.compare_with_rebuild(@disk) }
 
 pub fn Volume.settings(self) -> Settings { @disk.settings }
 

@@ -24,6 +24,18 @@ pub fn Disk.new(settings: Settings) -> Disk {
   Disk { settings, image, used: 0, slots_start: settings.slots_start() }
 }
 
+// Takes an image as it is. It isn't safe to search or change until the checker has passed it.
+pub fn Disk.unchecked(settings: Settings, take image: List<u8>) -> Disk {
+  require image.size == settings.image_size()
+
+  var disk = Disk { settings, image, used: 0, slots_start: settings.slots_start() }
+  for slot in 0..settings.block_count {
+    if disk.tag_at(slot) != vacant { disk.used += 1 }
+  }
+
+  disk
+}
+
 pub fn Disk.free(self) -> Size { @settings.block_count - @used }
 
 pub fn Disk.tag_at(self, slot: Size) -> Tag {

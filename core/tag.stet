@@ -45,7 +45,9 @@ pub fn Tag.outranks(self, other: Tag) -> Bool {
 
 fn Tag.rank(self) -> u64 { scatter(@owner.second, @number) }
 
-fn Tag.words(self) -> (u64, u64, u64, u64) { (@owner.first, @owner.second, @owner.third, @number) }
+pub fn Tag.words(self) -> (u64, u64, u64, u64) {
+  (@owner.first, @owner.second, @owner.third, @number)
+}
 
 // Returns the nth output of SplitMix64, so that a file's path is only hashed once for all its
 // blocks.

@@ -87,6 +87,10 @@ fn expect_agreement(settings: Settings, calls: [Call]) {
     expect actual == expected
 
     expect volume.image() == plain.image_of(settings, files)
+    expect volume.check() succeeds
+
+    // Now and then, the history goes on from a saved image.
+    if step % 5 == 4 { volume = Volume.open(volume.image()) }
     expect volume.free_blocks() == settings.block_count - plain.blocks_used(settings, files)
     expect volume.paths() == files.keys().sorted()
     for path, contents in files {

@@ -1,0 +1,105 @@
+// Gives the checker images that have a past, or that no volume could have made.
+import pastless { Settings, Volume }
+import ./plain { Files }
+
+// With these settings, slot n's tag is the image's block n + 1, and the slot itself is block n + 9.
+const settings = Settings { block_count: 8, block_size: 32 }
+
+fn tag_start(slot: Int) -> Int { (slot + 1) * 32 }
+
+fn slot_start(slot: Int) -> Int { (slot + 9) * 32 }
+
+// They take 3 blocks and 1.
+fn tips() -> Files {
+  Map.of_pairs([("a", copy "#".repeat(60).bytes), ("b", copy "###".bytes)])
+}
+
+fn sample() -> List<u8> { plain.image_of(settings, tips()) }
+
+fn slots_where(image: [u8], are_used: Bool) -> List<Int> {
+  List
+    .filled_by(8, slot => slot)
+    .filter(slot => (image.load_le64(tag_start(slot) + 24) != 0) == are_used)
+}
+
+fn copy_slot(from_image: [u8], from: Int, edit image: [u8], to: Int) {
+  image[tag_start(to)..][..32].copy_from(from_image[tag_start(from)..][..32])
+  image[slot_start(to)..][..32].copy_from(from_image[slot_start(from)..][..32])
+}
+
+fn erase_slot(edit image: [u8], slot: Int) {
+  copy_slot(plain.image_of(settings, Files()), 0, edit image, slot)
+}
+
+test "an image that the plain version made opens" {
+  volume = Volume.open(sample())
+  expect volume.settings() == settings and volume.free_blocks() == 4
+  expect volume.read("b") == "###".bytes
+}
+
+test "a changed bit is refused, unless it gives the exact image of other contents" {
+  original = sample()
+  var accepted = 0
+  for at in 0..original.size {
+    for bit in 0..8 {
+      var image = copy original
+      image[at] ^= 1 << bit
+      volume = Volume.open(image) catch _ { continue }
+      files = Map.of(volume.paths(), path => (path, volume.read(path)))
+      expect image == plain.image_of(settings, files)
+      accepted += 1
+    }
+  }
+
+  // Those are the contents' bits, and the bits that add some of the padding's zeros to a file: one
+  // makes 3 into 7, one 3 into 11, one 60 into 61, and one 60 into 62.
+  expect accepted == 63 * 8 + 4
+}
+
+test "a leftover byte in a vacant slot is found" {
+  var image = sample()
+  at = slot_start(slots_where(image, false)[0]) + 5
+  image[at] = 1
+  expect Volume.open(image) fails :differs(found) and found == at
+}
+
+test "a block in any other slot is found" {
+  original = sample()
+  (from, to) = (slots_where(original, true)[each(0..4)], slots_where(original, false)[each(0..4)])
+  var image = copy original
+  copy_slot(original, from, edit image, to)
+  expect Volume.open(image) fails :broken_file(_)  // There are two of it now.
+  erase_slot(edit image, from)
+  expect Volume.open(image) fails :differs(_)
+}
+
+test "part of a deleted file is found" {
+  var image = plain.image_of(settings, Map.of_pairs([("a", tips()["a"])]))
+  erase_slot(edit image, slots_where(image, true)[each(0..3)])
+  expect Volume.open(image) fails :broken_file(_)
+}
+
+test "a file with a path that no call accepts is refused" {
+  image = plain.image_of(settings, Map.of_pairs([(each("", "../a", "a//b"), List<u8>())]))
+  expect Volume.open(image) fails :broken_file(_)
+}
+
+test "an image has to have the size that its header gives, before anything is allocated" {
+  var image = sample()
+  expect Volume.open(image[..image.size - 1]) fails :wrong_size(544)
+  expect Volume.open(image + [0]) fails :wrong_size(544)
+  expect Volume.open(image[..31]) fails :bad_header
+  image.store_le32(8, 1 << 16)
+  image.store_le32(12, 1 << 31)
+  expect Volume.open(image) fails :wrong_size(_)
+}
+
+test "whatever is overwritten, an image that opens is the plain one for its files" (
+  edits: List<(u16, u8)>,
+) {
+  var image = sample()
+  for (at, byte) in edits { image[Int(at) % image.size] = byte }
+  volume = Volume.open(image) catch _ { return }
+  files = Map.of(volume.paths(), path => (path, volume.read(path)))
+  expect image == plain.image_of(volume.settings(), files)
+}
