@@ -39,7 +39,7 @@ Problem is Shown {
 pub type Volume { disk: Disk }
 
 // Returns an empty volume. Its whole image is allocated now.
-pub fn Volume.new(take settings: Settings) -> Volume { Volume { disk: Disk.new(settings) } }
+pub fn Volume.new(settings: Settings) -> Volume { Volume { disk: Disk.new(settings) } }
 
 // Returns the volume that has this image, if the image passes `check`.
 pub fn Volume.open(take image: List<u8>) -> Volume fails Damage {
@@ -137,17 +137,14 @@ fn Volume.lookup(self, path: Str) -> File? fails Problem {
 
 fn Volume.existing(self, path: Str) -> File fails Problem { @lookup(path) else fail :missing }
 
-fn Volume.resize_and_write(
-  edit self,
-  take found: File,
-  size: Int,
-  offset: Size,
-  bytes: [u8],
-) -> Size fails Problem {
+fn Volume.resize_and_write(edit self, found: File, size: Int, offset: Size, bytes: [u8]) -> Size
+    fails Problem {
   needed = file.blocks_needed(@disk.settings, found.path_size, size)
   @need_room(needed - found.block_count(@disk.settings))
-  moves = found.resize(edit @disk, size)
-  found.write(edit @disk, offset, bytes)
+
+  var changed = found
+  moves = changed.resize(edit @disk, size)
+  changed.write(edit @disk, offset, bytes)
   moves
 }
 
