@@ -2,7 +2,7 @@
 
 ## Open questions about the spec
 - **Are there folders?** The spec speaks only of paths and contents. Here a folder is just the start of some paths, and takes no room, so an empty folder can't betray a deleted file. One result is that `a` and `a/b` can both be files.
-- **What's "few blocks at moderate fullness"?** It's taken to mean that, up to half full, adding or dropping a block moves fewer than 0.5 others on average, and at three quarters full fewer than 1.5, whatever the volume's size. A rename has to rewrite its whole file, since positions come from the name.
+- **What's "few blocks at moderate fullness"?** It's taken to mean that, up to half full, adding or dropping a block moves fewer than 0.75 others on average, and at three quarters full fewer than 2.75, whatever the volume's size. A rename has to rewrite its whole file, since positions come from the name.
 - **Does the volume have to be on a real device?** The spec calls it simulated, so it's an image in memory, which the caller saves and loads.
 
 ## Rules that must always hold

@@ -1,0 +1,67 @@
+// Counts how many blocks ordinary calls move.
+import pastless { Settings, Volume }
+
+// Each file takes one block.
+fn filled_volume(block_count: Int, percent: Int) -> Volume {
+  var volume = Volume.new(Settings { block_count, block_size: 32 })
+  for n in 0..block_count * percent / 100 { volume.create("old/{n}", "x") }
+  volume
+}
+
+// Maps each block's tag to its slot, from the image alone.
+fn positions(volume: Volume) -> Map<List<u8>, Int> {
+  var slots = Map<List<u8>, Int>()
+  for slot in 0..volume.settings().block_count {
+    tag = volume.image()[32 + slot * 32..][..32]
+    if tag.any(byte => byte != 0) { slots[copy tag] = slot }
+  }
+
+  slots
+}
+
+fn expect_honest_count(edit volume: Volume, call: fn(edit Volume) -> Size fails pastless.Problem) {
+  before = positions(volume)
+  reported = call(edit volume)
+  expect reported
+    == positions(volume).count((tag, slot) => before.get(tag) is some(was) and was != slot)
+}
+
+test "the moves that a call reports are the ones that the image shows" {
+  var volume = filled_volume(64, 90)
+  for n in 0..50 {
+    path = "new/{n}"
+    expect_honest_count(edit volume, (edit it) => it.create(path, "x"))
+    expect_honest_count(edit volume, (edit it) => it.append(path, "x".repeat(32)))
+    expect_honest_count(edit volume, (edit it) => it.write_at(path, 0, "y"))
+    expect_honest_count(edit volume, (edit it) => it.write(path, "z"))
+    expect_honest_count(edit volume, (edit it) => it.remove(path))
+  }
+}
+
+// With a share f of the slots in use, the expected number is 1 / (1 - f) + ln(1 - f) / f. That's
+// 0.61 at a half and 2.15 at three quarters, and the limits leave about a quarter more for chance.
+test "at moderate fullness a block moves few others, in a small volume or a large one" {
+  block_count = each(1000, 30_000)
+  (percent, limit_per_1000) = each((50, 750), (75, 2750))
+  var volume = filled_volume(block_count, percent), to_add = 0, to_remove = 0
+  for n in 0..1000 {
+    to_add += volume.create("new/{n}", "x")
+    to_remove += volume.remove("new/{n}")
+  }
+
+  expect 0 < to_add < limit_per_1000
+  expect to_remove == to_add
+}
+
+test "changing bytes in place moves nothing, even in a full volume" {
+  var volume = filled_volume(64, 100)
+  expect volume.write("old/7", "other") == 0
+  expect volume.write_at("old/7", 1, "TH") == 0
+  expect volume.append("old/7", "s") == 0
+}
+
+test "a rename counts its own file's blocks" {
+  var volume = filled_volume(30_000, 0)
+  volume.create("a", "x".repeat(100))
+  expect volume.rename("a", "b") == 4
+}
