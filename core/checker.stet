@@ -56,21 +56,30 @@ fn recover(disk: Disk) -> List<Document> fails Damage {
 // file.
 fn recover_file(disk: Disk, blocks: [Found]) -> Document? {
   owner = blocks[0].tag.owner
-  var record = List<u8>()
-  record.reserve_exact(blocks.size * disk.settings.block_size)
   for index, block in blocks {
     if block.tag != owner.tag(index) { return none }
-    record.extend(disk.block(block.slot))
   }
 
-  size = try Size.of(record.load_le64(0))
-  path_size = try Size.of(record.load_le64(8))
+  first = disk.block(blocks[0].slot)
+  size = try Size.of(first.load_le64(0))
+  path_size = try Size.of(first.load_le64(8))
   if file.blocks_needed(disk.settings, path_size, size) != blocks.size { return none }
 
-  contents_start = path_start + path_size
-  path: Text = try record[path_start..contents_start].utf8()
+  path = try concat(record_pieces(disk, blocks, path_start, path_size)).into_text()
   if not file.is_path(path) or Owner.of(disk.settings.salt, path) != owner { return none }
-  record.truncate(contents_start + size)
-  record.remove_range(0, contents_start)
-  Document { path, contents: record }
+  Document { path, pieces: record_pieces(disk, blocks, path_start + path_size, size) }
+}
+
+// Borrows some bytes of the record that these blocks hold.
+fn record_pieces(disk: Disk, blocks: [Found], start: Size, size: Size) -> List<[u8]> {
+  block_size = disk.settings.block_size
+  var pieces = List<[u8]>(), at = start
+  while at < start + size {
+    piece =
+      disk.block(blocks[at / block_size].slot)[at % block_size..].first_items(start + size - at)
+    pieces.push(piece)
+    at += piece.size
+  }
+
+  pieces
 }

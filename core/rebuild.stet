@@ -1,45 +1,67 @@
 // Builds the image of some files from nothing. It never moves a block, and shares none of the
 // disk's code for doing so, which makes it a fair check on that code.
 import ./file
-import ./settings { Settings, header_size, tag_size }
+import ./settings { BlockSize, Settings, header_size, tag_size }
 import ./tag { Owner, Tag }
 
-pub data Document { path: Text, contents: List<u8> }
+// The contents are borrowed in pieces, so that a check holds two images and no third copy.
+pub data Document { path: Text, pieces: List<[u8]> }
+
+fn Document.size(self) -> Size { @pieces.sum(piece => piece.size) }
 
 // The documents have to fit, and have different paths.
 pub fn image_of(settings: Settings, documents: [Document]) -> List<u8> {
   var tags = List<Tag>()
   for document in documents {
     owner = Owner.of(settings.salt, document.path)
-    for index in 0..file.blocks_needed(settings, document.path.size, document.contents.size) {
+    for index in 0..file.blocks_needed(settings, document.path.size, document.size()) {
       tags.push(owner.tag(index))
     }
   }
 
   slots = choose_slots(settings, tags)
-  slots_start = settings.slots_start()
-  var image = List.filled(settings.image_size(), u8(0)), placed = 0
+  var image = List.filled(settings.image_size(), u8(0))
   image[..header_size].copy_from(settings.header())
+  for at, slot in slots {
+    tags[at].store(edit image[header_size + slot * tag_size..][..tag_size])
+  }
+
+  var placed = 0
   for document in documents {
-    for piece in record_of(document).chunks(settings.block_size) {
-      tag_start = header_size + slots[placed] * tag_size
-      tags[placed].store(edit image[tag_start..tag_start + tag_size])
-      start = slots_start + slots[placed] * settings.block_size
-      image[start..start + piece.size].copy_from(piece)
-      placed += 1
-    }
+    placed += write_record(
+      edit image[settings.slots_start()..],
+      settings.block_size,
+      slots[placed..],
+      document,
+    )
   }
 
   image
 }
 
-fn record_of(document: Document) -> List<u8> {
-  concat([
-    u64(document.contents.size).le_bytes(),
-    u64(document.path.size).le_bytes(),
-    document.path,
-    document.contents,
-  ])
+// Writes a document's record to as many of the slots as it needs, and returns how many that was.
+fn write_record(
+  edit blocks: [u8],
+  block_size: BlockSize,
+  slots: [Size],
+  document: Document,
+) -> Size {
+  head =
+    concat([u64(document.size()).le_bytes(), u64(document.path.size).le_bytes(), document.path])
+  var parts: List<[u8]> = [head], written = 0
+  parts.extend(document.pieces)
+  for part in parts {
+    var rest = part
+    while not rest.is_empty() {
+      skip = written % block_size
+      count = min(rest.size, block_size - skip)
+      blocks[slots[written / block_size] * block_size + skip..][..count].copy_from(rest[..count])
+      rest = rest[count..]
+      written += count
+    }
+  }
+
+  written.ceil_div(block_size)
 }
 
 // Blocks choose in order of priority, and each takes the first vacant slot from its home on.
