@@ -93,3 +93,95 @@ pub proof fn is_strict_order() {
     }
   }
 }
+
+pub spec fn next_slot(slot: Int, slot_count: Int) -> Int {
+  if slot + 1 == slot_count { 0 } else { slot + 1 }
+}
+
+// Partway through an insertion, one block is out of the layout, and has lost every slot up to this
+// one.
+pub spec fn is_carrying(tags: [Tag], slot_count: BlockCount, carried: Tag, slot: Int) -> Bool {
+  opaque
+
+  is_settled(tags, slot_count) and not tags.has(carried) and every passed in 0..slot_count {
+    if is_between(home_of(carried, slot_count), passed, slot) { beats(tags[passed], carried) }
+  }
+}
+
+// One step of an insertion.
+pub proof fn contest(tags: [Tag], slot_count: BlockCount, carried: Tag, slot: Int) {
+  require tags.size == slot_count, 0 <= slot < slot_count, carried != vacant
+
+  spec held = tags[slot]
+  spec swapped = tags.with_item_at(slot, carried)
+  spec next = next_slot(slot, slot_count)
+  claim if is_carrying(tags, slot_count, carried, slot) {
+    if beats(carried, held) {
+      is_settled(swapped, slot_count)
+        and (held == vacant or is_carrying(swapped, slot_count, held, next))
+        and every other: Tag {
+          (swapped.has(other) or other == held) == (tags.has(other) or other == carried)
+        }
+    } else {
+      is_carrying(tags, slot_count, carried, next)
+    }
+  }
+
+  is_strict_order()
+}
+
+// Partway through a removal, the layout is settled but for one hole, and no block between there and
+// the probe has passed over that.
+pub spec fn is_filling(tags: [Tag], slot_count: BlockCount, hole: Int, probe: Int) -> Bool {
+  opaque
+
+  tags.size == slot_count
+    and 0 <= hole < slot_count
+    and tags[hole] == vacant
+    and every at in 0..slot_count {
+      every passed in 0..slot_count {
+        if tags[at] != vacant and is_between(home_of(tags[at], slot_count), passed, at) {
+          if passed == hole {
+            not is_between(hole, at, probe) and probe != hole
+          } else {
+            beats(tags[passed], tags[at])
+          }
+        }
+      }
+    }
+}
+
+// The start of a removal.
+pub proof fn open_hole(tags: [Tag], slot_count: BlockCount, slot: Int) {
+  require tags.size == slot_count, 0 <= slot < slot_count
+
+  spec opened = tags.with_item_at(slot, vacant)
+  claim if is_settled(tags, slot_count) {
+    is_filling(opened, slot_count, slot, next_slot(slot, slot_count)) and every other: Tag {
+      other == vacant or opened.has(other) == (tags.has(other) and other != tags[slot])
+    }
+  }
+
+  is_strict_order()
+}
+
+// One step of a removal.
+pub proof fn shift_back(tags: [Tag], slot_count: BlockCount, hole: Int, probe: Int) {
+  require tags.size == slot_count, 0 <= hole < slot_count, 0 <= probe < slot_count
+
+  spec held = tags[probe]
+  spec shifted = tags.with_item_at(hole, held).with_item_at(probe, vacant)
+  spec next = next_slot(probe, slot_count)
+  claim if is_filling(tags, slot_count, hole, probe) {
+    if held == vacant {
+      is_settled(tags, slot_count)
+    } else if is_between(home_of(held, slot_count), hole, probe) {
+      is_filling(shifted, slot_count, probe, next)
+        and every other: Tag { shifted.has(other) == tags.has(other) }
+    } else {
+      is_filling(tags, slot_count, hole, next)
+    }
+  }
+
+  is_strict_order()
+}
