@@ -37,6 +37,9 @@ Problem is Shown {
 }
 
 pub type Volume { disk: Disk }
+  claim every pub method {
+    if fails { identical(self, old self) }
+  }
 
 // Returns an empty volume. Its whole image is allocated now.
 pub fn Volume.new(settings: Settings) -> Volume { Volume { disk: Disk.new(settings) } }
