@@ -26,8 +26,6 @@ fn run_history(settings: Settings, changes: [Change]) -> Disk {
 
   var disk = Disk.new(settings)
   for change in changes {
-    invariant disk.settings == settings and disk.is_settled()
-
     match change {
       :add(tag) => if tag != vacant and disk.free() > 0 and disk.find(tag) is none {
         _ = disk.insert(tag)

@@ -116,7 +116,6 @@ pub fn Disk.insert(edit self, tag: Tag) -> Placement {
   // The loser of each contest goes on to the next slot, until one takes a vacant slot.
   var carried = tag, slot = tag.home(@settings.block_count), contested = List<Size>()
   loop {
-    invariant slot < @settings.block_count and carried != vacant
     invariant if (old self).is_settled() and not before.has(tag) {
       layout.is_carrying(@tags(), @settings.block_count, carried, slot) and every other: Tag {
         other == vacant
@@ -126,7 +125,6 @@ pub fn Disk.insert(edit self, tag: Tag) -> Placement {
 
     proof layout.contest(@tags(), @settings.block_count, carried, slot)
     held = @tag_at(slot)
-    prove carried.outranks(held) == beats(carried, held)
     if carried.outranks(held) {
       @set_tag(slot, carried)
       if held == vacant { break }
@@ -165,7 +163,6 @@ pub fn Disk.remove(edit self, slot: Size) -> Size {
   var hole = slot, probe = @next(slot), moves = 0
   @set_tag(hole, vacant)
   loop {
-    invariant hole < @settings.block_count and probe < @settings.block_count
     invariant if (old self).is_settled() {
       layout.is_filling(@tags(), @settings.block_count, hole, probe) and every other: Tag {
         other == vacant or @tags().has(other) == (before.has(other) and other != before[slot])
@@ -174,7 +171,6 @@ pub fn Disk.remove(edit self, slot: Size) -> Size {
 
     proof layout.shift_back(@tags(), @settings.block_count, hole, probe)
     held = @tag_at(probe)
-    prove held.home(@settings.block_count) == home_of(held, @settings.block_count)
     if held == vacant { break }
 
     // The first block that had passed over the hole outranks any later one that had, since that one

@@ -42,7 +42,6 @@ pub proof fn only_one_layout(a: [Tag], b: [Tag], slot_count: BlockCount) {
   claim a == b
 
   prove every at in 0..slot_count { a[at] == b[at] } by {
-    tag.one_block_wins(a[at], b[at])
     never_outranks(a, b, slot_count, at)
     never_outranks(b, a, slot_count, at)
   }
@@ -58,22 +57,11 @@ proof fn never_outranks(a: [Tag], b: [Tag], slot_count: BlockCount, at: Int) {
 
   if beats(a[at], b[at]) {
     is_strict_order()
-    prove a[at] != vacant and a.has(a[at]) and b.has(a[at])
     if b.find(a[at]) is some(nearer) {
-      prove not is_between(home_of(a[at], slot_count), at, nearer)
-      prove is_between(home_of(a[at], slot_count), nearer, at)
       prove beats(a[nearer], a[at])
-      fewer_outrank(a, nearer, a[at])
       never_outranks(a, b, slot_count, nearer)
     }
   }
-}
-
-proof fn fewer_outrank(tags: [Tag], at: Int, loser: Tag) {
-  require 0 <= at < tags.size, beats(tags[at], loser)
-  claim tags.count(other => beats(other, tags[at])) < tags.count(other => beats(other, loser))
-
-  is_strict_order()
 }
 
 pub proof fn is_strict_order() {
@@ -161,8 +149,6 @@ pub proof fn open_hole(tags: [Tag], slot_count: BlockCount, slot: Int) {
       other == vacant or opened.has(other) == (tags.has(other) and other != tags[slot])
     }
   }
-
-  is_strict_order()
 }
 
 // One step of a removal.
@@ -182,6 +168,4 @@ pub proof fn shift_back(tags: [Tag], slot_count: BlockCount, hole: Int, probe: I
       is_filling(tags, slot_count, hole, next)
     }
   }
-
-  is_strict_order()
 }
