@@ -13,3 +13,14 @@
 5. A call that's refused changes nothing.
 6. The checker accepts an image only if it's the one that a fresh rebuild of its files gives.
 7. At moderate fullness, ordinary calls move few blocks.
+
+## Other rules
+- A path has no empty name, no name that's `.` or `..`, and no NUL. It has no length limit. Paths are compared by their bytes, so case and Unicode forms matter.
+- Every file takes at least one block, and its path and 16 more bytes count toward its size. So a rename to a longer path can fail on a full volume.
+- Replacing or renaming a file needs room only for the result, and not for a second copy.
+- Renaming a file to its own path fails with `:already_exists`.
+- `append`, `write_at` and `resize` don't create a file. `write_at` with no bytes does nothing, even past the end.
+- Gaps take room like any other bytes, so a file's blocks don't show how it was written.
+- `read_at` returns fewer bytes, or none, at the end of a file. `has` returns false for a bad path.
+- No failure holds a path or contents, so logging one can't name a source.
+- `open` refuses an image that fails the check, and doesn't repair it.
