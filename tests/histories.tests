@@ -15,6 +15,7 @@ type Length = Int where 0 <= it <= 150
 type SlotCount = Int where 1 <= it <= 24
 type SmallBlock = Int where 32 <= it <= 70
 
+// Sizes and offsets are counted in units, which are single bytes unless the blocks are large.
 type Call =
   | create(Name, Length)
   | write(Name, Length)
@@ -29,41 +30,42 @@ fn payload(step: Int, size: Size) -> List<u8> {
   List.filled_by(size, at => u8((step * 37 + at) % 255 + 1))
 }
 
-fn run_on_volume(edit volume: Volume, call: Call, step: Int) {
+fn run_on_volume(edit volume: Volume, call: Call, step: Int, unit: Size) {
   match call {
-    :create(name, size) => volume.create(name.path, payload(step, size))
-    :write(name, size) => volume.write(name.path, payload(step, size))
-    :write_at(name, offset, size) => volume.write_at(name.path, offset, payload(step, size))
-    :append(name, size) => volume.append(name.path, payload(step, size))
-    :resize(name, size) => volume.resize(name.path, size)
+    :create(name, size) => volume.create(name.path, payload(step, size * unit))
+    :write(name, size) => volume.write(name.path, payload(step, size * unit))
+    :write_at(name, offset, size) =>
+      volume.write_at(name.path, offset * unit, payload(step, size * unit))
+    :append(name, size) => volume.append(name.path, payload(step, size * unit))
+    :resize(name, size) => volume.resize(name.path, size * unit)
     :rename(from, to) => volume.rename(from.path, to.path)
     :remove(name) => volume.remove(name.path)
   }
 }
 
-fn files_after(settings: Settings, take files: Files, call: Call, step: Int) -> Files
+fn files_after(settings: Settings, take files: Files, call: Call, step: Int, unit: Size) -> Files
     fails Problem {
   match call {
     :create(name, size) => {
       if files.has(name.path) { fail :already_exists }
-      files[name.path] = payload(step, size)
+      files[name.path] = payload(step, size * unit)
     }
-    :write(name, size) => files[name.path] = payload(step, size)
+    :write(name, size) => files[name.path] = payload(step, size * unit)
     :write_at(name, offset, size) => {
       edit contents = files.get(name.path) else fail :missing
-      for at, byte in payload(step, size) {
-        contents.grow_to(offset + at + 1, 0)
-        contents[offset + at] = byte
+      for at, byte in payload(step, size * unit) {
+        contents.grow_to(offset * unit + at + 1, 0)
+        contents[offset * unit + at] = byte
       }
     }
     :append(name, size) => {
       edit contents = files.get(name.path) else fail :missing
-      contents.extend(payload(step, size))
+      contents.extend(payload(step, size * unit))
     }
     :resize(name, size) => {
       edit contents = files.get(name.path) else fail :missing
-      contents.truncate(size)
-      contents.grow_to(size, 0)
+      contents.truncate(size * unit)
+      contents.grow_to(size * unit, 0)
     }
     :rename(from, to) => {
       if files.has(from.path) and files.has(to.path) { fail :already_exists }
@@ -78,12 +80,12 @@ fn files_after(settings: Settings, take files: Files, call: Call, step: Int) -> 
   files
 }
 
-fn expect_agreement(settings: Settings, calls: [Call]) {
+fn expect_agreement(settings: Settings, calls: [Call], unit: Size = 1) {
   var volume = Volume.new(settings), files = Files()
   for step, call in calls {
     var expected: Problem? = none, actual: Problem? = none
-    { files = files_after(settings, files, call, step) } catch problem { expected = problem }
-    run_on_volume(edit volume, call, step) catch problem { actual = problem }
+    { files = files_after(settings, files, call, step, unit) } catch problem { expected = problem }
+    run_on_volume(edit volume, call, step, unit) catch problem { actual = problem }
     expect actual == expected
 
     expect volume.image() == plain.image_of(settings, files)
@@ -95,8 +97,8 @@ fn expect_agreement(settings: Settings, calls: [Call]) {
     expect volume.paths() == files.keys().sorted()
     for path, contents in files {
       expect volume.read(path) == contents
-      offset = min(step, contents.size)
-      expect volume.read_at(path, offset, 40) == contents[offset..].first_items(40)
+      offset = min(step * unit, contents.size)
+      expect volume.read_at(path, offset, 40 * unit) == contents[offset..].first_items(40 * unit)
     }
   }
 }
@@ -129,4 +131,26 @@ test "that also holds through a long history" {
   var rng = random.new(block_count)
   calls = List.filled_by(1000, _ => random_call(edit rng))
   expect_agreement(Settings { block_count, block_size: 32 }, calls)
+}
+
+test "that also holds for blocks of the default size, and up to the largest" {
+  block_size = each(512, 4096, 5000, 1 << 16)
+  var rng = random.new(block_size)
+  calls = List.filled_by(60, _ => random_call(edit rng))
+  expect_agreement(Settings { block_count: 12, block_size }, calls, block_size / 32 + 1)
+}
+
+test "no part of a large block keeps what was cut off or deleted" {
+  block_size = each(4096, 4097, 1 << 16)
+  settings = Settings { block_count: 3, block_size }
+
+  // The file fills the volume, and is cut to end near a boundary between its blocks.
+  contents = payload(0, 3 * block_size - 17)
+  size = each(1..3) * block_size - 17 + each(-1, 0, 1)
+  var volume = Volume.new(settings)
+  volume.create("a", contents)
+  volume.resize("a", size)
+  expect volume.image() == plain.image_of(settings, Map.of_pairs([("a", copy contents[..size])]))
+  volume.remove("a")
+  expect volume.image() == plain.image_of(settings, Files())
 }
