@@ -135,6 +135,21 @@ test "a rename works on a full volume, and leaves nothing of the old path" {
   expect volume.image() == volume_with("tip", letters(100)).image()
 }
 
+// No call can damage a volume, so this goes behind their backs, as a fault in memory would.
+test "a check finds damage that was done after the volume was opened" {
+  settings = Settings { block_count: 4, block_size: each(32, 4096, 1 << 16) }
+  var healthy = Volume.new(settings)
+  healthy.create("a", "abc")
+  expect healthy.check() succeeds
+
+  // The last byte of each slot is either padding or in a vacant block.
+  at = settings.image_size() - each(0..4) * settings.block_size - 1
+  var image = copy healthy.image()
+  image[at] = 1
+  damaged = Volume { disk: Disk.unchecked(settings, image) }
+  expect damaged.check() fails :differs(found) and found == at
+}
+
 test "a problem says what went wrong" {
   expect "{Problem.full(2)}" == "the volume is 2 blocks short"
   expect "{Problem.missing}" == "no file has that path"

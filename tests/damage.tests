@@ -73,6 +73,31 @@ test "a block in any other slot is found" {
   expect Volume.open(image) fails :differs(_)
 }
 
+test "two blocks in each other's slots are found" {
+  original = sample()
+  used = slots_where(original, true)
+  first = each(0..3)
+  second = each(first + 1..4)
+  var image = copy original
+  copy_slot(original, used[first], edit image, used[second])
+  copy_slot(original, used[second], edit image, used[first])
+  expect Volume.open(image) fails :differs(_)
+}
+
+test "a leftover between the tags and the slots is found" {
+  var image = plain.image_of(Settings { block_count: 8 }, tips())
+  at = each(9 * 32, 4095)
+  image[at] = 1
+  expect Volume.open(image) fails :differs(found) and found == at
+}
+
+test "a file that gives a huge size for its contents or its path is refused" {
+  var image = plain.image_of(settings, Map.of_pairs([("b", tips()["b"])]))
+  slot = slots_where(image, true)[0]
+  image.store_le64(slot_start(slot) + each(0, 8), each(1 << 48, 1 << 56, 1 << 63, u64.max_value()))
+  expect Volume.open(image) fails :broken_file(found) and found == slot
+}
+
 test "part of a deleted file is found" {
   var image = plain.image_of(settings, Map.of_pairs([("a", tips()["a"])]))
   erase_slot(edit image, slots_where(image, true)[each(0..3)])
