@@ -19,11 +19,14 @@ fn positions(volume: Volume) -> Map<List<u8>, Int> {
   slots
 }
 
+fn count_moved(before: Map<List<u8>, Int>, after: Map<List<u8>, Int>) -> Int {
+  after.count((tag, slot) => before.get(tag) is some(was) and was != slot)
+}
+
 fn expect_honest_count(edit volume: Volume, call: fn(edit Volume) -> Size fails pastless.Problem) {
   before = positions(volume)
   reported = call(edit volume)
-  expect reported
-    == positions(volume).count((tag, slot) => before.get(tag) is some(was) and was != slot)
+  expect reported == count_moved(before, positions(volume))
 }
 
 test "the moves that a call reports are the ones that the image shows" {
@@ -36,6 +39,46 @@ test "the moves that a call reports are the ones that the image shows" {
     expect_honest_count(edit volume, (edit it) => it.write(path, "z"))
     expect_honest_count(edit volume, (edit it) => it.remove(path))
   }
+}
+
+test "a rename also counts the blocks that shift back, and those that make way" {
+  var volume = filled_volume(64, 90), shifted_back = 0, made_way = 0
+  for n in 0..50 {
+    (from, to) = ("old/{n}", "new/{n}")
+    var without = copy volume
+    without.remove(from)
+    before = positions(volume)
+    reported = volume.rename(from, to)
+
+    // A block that shifts back and then makes way again has moved twice.
+    back = count_moved(before, positions(without))
+    forward = count_moved(positions(without), positions(volume))
+    expect reported == 1 + back + forward
+    shifted_back += back
+    made_way += forward
+  }
+
+  expect shifted_back > 0 and made_way > 0
+}
+
+// A block may move once for each that's added or dropped, so the image is looked at after each.
+test "a call that adds or drops several blocks counts the moves for them all" {
+  var volume = filled_volume(64, 80)
+  volume.create("new", "")
+  var in_steps = copy volume, seen = 0
+  for blocks in 1..=8 {
+    before = positions(in_steps)
+    in_steps.resize("new", blocks * 32)
+    seen += count_moved(before, positions(in_steps))
+  }
+
+  expect seen > 8
+  expect volume.resize("new", 8 * 32) == seen
+
+  // Blocks are dropped in another order, but each that ends up elsewhere has moved at least once.
+  before = positions(volume)
+  reported = volume.resize("new", 0)
+  expect reported >= count_moved(before, positions(volume)) > 1
 }
 
 // With a share f of the slots in use, the expected number is 1 / (1 - f) + ln(1 - f) / f. That's
