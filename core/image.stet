@@ -1,0 +1,129 @@
+// What the bytes of an image mean, and the proof that a sound image is fixed by the blocks that it
+// holds. Nothing here is compiled.
+import ./layout
+import ./settings { Settings, header_size, tag_size }
+import ./tag { Tag, vacant }
+
+pub spec data Image { settings: Settings, bytes: [u8] }
+
+// Each slot's tag.
+pub spec fn Image.tags(self) -> [Tag] {
+  opaque
+
+  claim result.size == @settings.block_count
+
+  range_list(0, @settings.block_count)
+    .map(slot => { Tag.load(@span(header_size + slot * tag_size, tag_size)) })
+}
+
+// Each slot's bytes.
+pub spec fn Image.blocks(self) -> [[u8]] {
+  opaque
+
+  claim result.size == @settings.block_count
+  claim every block in result { block.size == @settings.block_size }
+
+  range_list(0, @settings.block_count).map(slot => {
+    @span(@settings.slots_start() + slot * @settings.block_size, @settings.block_size)
+  })
+}
+
+pub spec fn Image.span(self, start: Int, size: Size) -> [u8] {
+  claim result.size == size
+
+  if 0 <= start and start + size <= @bytes.size { @bytes[start..start + size] } else { zeros(size) }
+}
+
+pub spec fn zeros(size: Int) -> [u8] { repeated_byte(0, size) }
+
+// Whether all that isn't a tag or a slot is as it should be: the header, and the gap after the
+// tags.
+pub spec fn Image.is_framed(self) -> Bool {
+  opaque
+
+  @bytes.size == @settings.image_size()
+    and @span(0, header_size) == @settings.header()
+    and every at in header_size + @settings.block_count * tag_size..@settings.slots_start() {
+      @bytes[at] == 0
+    }
+}
+
+pub spec fn Image.has(self, tag: Tag) -> Bool { tag != vacant and @tags().has(tag) }
+
+// The bytes of the block with this tag, or zeros if there isn't one.
+pub spec fn Image.block_of(self, tag: Tag) -> [u8] {
+  opaque
+
+  claim result.size == @settings.block_size
+  claim @has(tag) or result == zeros(@settings.block_size)
+
+  if tag != vacant and @tags().find(tag) is some(slot) {
+    @blocks()[slot]
+  } else {
+    zeros(@settings.block_size)
+  }
+}
+
+// Whether each slot holds the bytes that go with its tag in the source, and so zeros if it's
+// vacant.
+pub spec fn Image.has_bytes_from(self, source: Image) -> Bool {
+  every slot in 0..@settings.block_count { @blocks()[slot] == source.block_of(@tags()[slot]) }
+}
+
+// A sound image has its blocks in the one allowed layout, and nothing in it but them and the
+// header.
+pub spec fn Image.is_sound(self) -> Bool {
+  opaque
+
+  @is_framed() and layout.is_settled(@tags(), @settings.block_count) and @has_bytes_from(self)
+}
+
+pub proof fn same_blocks_same_bytes(a: Image, b: Image) {
+  require a.settings == b.settings, a.is_sound(), b.is_sound()
+  require every tag: Tag {
+    a.has(tag) == b.has(tag) and a.block_of(tag) == b.block_of(tag)
+  }
+
+  claim a.bytes == b.bytes
+
+  layout.only_one_layout(a.tags(), b.tags(), a.settings.block_count)
+  prove a.is_framed() and b.is_framed()
+  prove every at in 0..a.bytes.size { a.bytes[at] == b.bytes[at] } by { same_byte(a, b, at) }
+}
+
+// Every byte is part of the frame, a tag or a slot.
+proof fn same_byte(a: Image, b: Image, at: Int) {
+  require a.settings == b.settings, a.is_framed(), b.is_framed(), 0 <= at < a.bytes.size
+  require a.tags() == b.tags(), a.blocks() == b.blocks()
+  claim a.bytes.size == b.bytes.size and a.bytes[at] == b.bytes[at]
+
+  spec settings = a.settings
+  prove a.bytes.size == settings.image_size() and b.bytes.size == a.bytes.size
+  if at < header_size {
+    prove a.span(0, header_size)[at] == b.span(0, header_size)[at]
+  } else if at < header_size + settings.block_count * tag_size {
+    spec slot = (at - header_size) / tag_size
+    spec start = header_size + slot * tag_size
+    prove a.tags()[slot] == b.tags()[slot]
+    tag.one_encoding(a.span(start, tag_size), b.span(start, tag_size))
+    prove a.span(start, tag_size)[at - start] == b.span(start, tag_size)[at - start]
+  } else if at >= settings.slots_start() {
+    spec slot = (at - settings.slots_start()) / settings.block_size
+    spec offset = (at - settings.slots_start()) % settings.block_size
+    prove slot < settings.block_count
+    byte_in_slot(a, slot, offset)
+    byte_in_slot(b, slot, offset)
+  }
+}
+
+pub proof fn byte_in_slot(image: Image, slot: Int, offset: Int) {
+  spec settings = image.settings
+
+  require image.bytes.size == settings.image_size()
+  require 0 <= slot < settings.block_count, 0 <= offset < settings.block_size
+
+  spec at = settings.slots_start() + slot * settings.block_size + offset
+  claim at < image.bytes.size and image.blocks()[slot][offset] == image.bytes[at]
+
+  mul_monotonic(slot + 1, settings.block_count, settings.block_size)
+}
