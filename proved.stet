@@ -22,7 +22,7 @@ pub fn run_two_histories(settings: Settings, first: [Change], second: [Change]) 
 
 // It skips a change that can't be made, as a volume would refuse it.
 fn run_history(settings: Settings, changes: [Change]) -> Disk {
-  claim result.settings == settings and result.is_settled()
+  claim result.settings == settings and result.is_sound()
 
   var disk = Disk.new(settings)
   for change in changes {

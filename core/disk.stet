@@ -4,7 +4,8 @@
 // by a block that outranks it. Only one arrangement of any set of blocks meets that rule, so
 // keeping to it after each change leaves no trace of the changes' order (Blelloch and Golovin,
 // 2007).
-import ./layout { beats, home_of, is_between }
+import ./image { Image, zeros }
+import ./layout { beats, distance, home_of, is_between }
 import ./settings { Settings, header_size, tag_size }
 import ./tag { Tag, vacant }
 
@@ -15,45 +16,39 @@ pub type Disk {
   pub readonly used: Size,
   slots_start: Size,
 }
-  claim header_size + @settings.block_count * tag_size <= @slots_start
+  claim @image.size == @settings.image_size() and @slots_start == @settings.slots_start()
 
-pub spec fn Disk.tags(self) -> [Tag] {
-  opaque
+pub spec fn Disk.view(self) -> Image { Image { settings: @settings, bytes: @image } }
 
-  claim result.size == @settings.block_count
+pub spec fn Disk.tags(self) -> [Tag] { @view().tags() }
 
-  range_list(0, @settings.block_count).map(slot => stored_tag(@image, slot))
-}
+spec fn Disk.blocks(self) -> [[u8]] { @view().blocks() }
 
-spec fn stored_tag(image: [u8], slot: Int) -> Tag {
-  start = header_size + slot * tag_size
-  if slot < 0 or start + tag_size > image.size {
-    vacant
-  } else {
-    Tag.load(image[start..start + tag_size])
-  }
-}
-
-pub spec fn Disk.is_settled(self) -> Bool { layout.is_settled(@tags(), @settings.block_count) }
+pub spec fn Disk.is_sound(self) -> Bool { @view().is_sound() and @used == @view().used() }
 
 // Where a new block went, and how many others moved to make way for it.
 pub data Placement { slot: Size, moves: Size }
 
 pub fn Disk.new(settings: Settings) -> Disk {
-  claim result.settings == settings and result.is_settled()
-  claim every held in result.tags() { held == vacant }
+  claim result.settings == settings and result.used == 0 and result.is_sound()
+  claim every tag: Tag { not result.view().has(tag) }
 
   var image = List.filled(settings.image_size(), u8(0))
   image[..header_size].copy_from(settings.header())
+  proof Image { settings, bytes: image }.is_empty_if_zeroed()
   Disk { settings, image, used: 0, slots_start: settings.slots_start() }
 }
 
 // Takes an image as it is. It isn't safe to search or change until the checker has passed it.
 pub fn Disk.unchecked(settings: Settings, take image: List<u8>) -> Disk {
   require image.size == settings.image_size()
+  claim result.settings == settings and result.image == old image
+  claim result.used == result.view().used()
 
   var disk = Disk { settings, image, used: 0, slots_start: settings.slots_start() }
   for slot in 0..settings.block_count {
+    invariant disk.used == disk.tags()[..slot].count(held => held != vacant)
+
     if disk.tag_at(slot) != vacant { disk.used += 1 }
   }
 
@@ -70,8 +65,9 @@ pub fn Disk.tag_at(self, slot: Size) -> Tag {
   Tag.load(@image[start..start + tag_size])
 }
 
-pub fn Disk.block(self, slot: Size) -> edit [u8] {
+pub fn Disk.block(self, slot: Size) -> [u8] {
   require slot < @settings.block_count
+  claim result == @view().blocks()[slot]
 
   start = @block_start(slot)
   @image[start..start + @settings.block_size]
@@ -80,9 +76,10 @@ pub fn Disk.block(self, slot: Size) -> edit [u8] {
 // Returns the slot that holds the block.
 pub fn Disk.find(self, tag: Tag) -> Size? {
   claim if result is some(found) { found < @settings.block_count and @tags()[found] == tag }
-  claim if @is_settled() and tag != vacant and @tags().has(tag) { result is not none }
+  claim if @is_sound() and @view().has(tag) { result is not none }
 
   proof layout.is_strict_order()
+  prove if @is_sound() { layout.is_settled(@tags(), @settings.block_count) }
   spec home = home_of(tag, @settings.block_count)
   var slot = tag.home(@settings.block_count)
   for steps in 0..@settings.block_count {
@@ -103,27 +100,43 @@ pub fn Disk.find(self, tag: Tag) -> Size? {
   none
 }
 
-// Adds a block of zeros. The disk mustn't have that block already.
+// Adds a block of zeros.
 pub fn Disk.insert(edit self, tag: Tag) -> Placement {
   require @free() > 0, tag != vacant
-  spec before = (old self).tags()
-  claim if (old self).is_settled() and not before.has(tag) {
-    @is_settled() and every other: Tag {
-      other == vacant or @tags().has(other) == (before.has(other) or other == tag)
-    }
-  }
+  spec before = (old self).view()
+  spec slot_count = (old self).settings.block_count
+  proved require @is_sound() and not @view().has(tag)
+  claim never panics
+  claim terminates
+  claim @is_sound() and @settings == old @settings and @used == old @used + 1
+  claim every other: Tag { @view().has(other) == (before.has(other) or other == tag) }
+  claim every other: Tag { @view().block_of(other) == before.block_of(other) }
+  claim result.moves < slot_count
+
+  spec home = home_of(tag, slot_count)
+  spec vacancy = before.tags().find(vacant) else 0
+  prove before.tags()[vacancy] == vacant
+  proof layout.is_strict_order()
 
   // The loser of each contest goes on to the next slot, until one takes a vacant slot.
   var carried = tag, slot = tag.home(@settings.block_count), contested = List<Size>()
   loop {
-    invariant if (old self).is_settled() and not before.has(tag) {
-      layout.is_carrying(@tags(), @settings.block_count, carried, slot) and every other: Tag {
-        other == vacant
-          or (@tags().has(other) or other == carried) == (before.has(other) or other == tag)
-      }
+    invariant @settings == old @settings and @used == old @used
+    invariant slot < slot_count and carried != vacant and @tags()[vacancy] == vacant
+    invariant @view().is_framed() and @blocks() == before.blocks() and @view().used() == @used
+    invariant layout.is_carrying(@tags(), slot_count, carried, slot)
+    invariant every other: Tag {
+      other == vacant
+        or (@tags().has(other) or other == carried) == (before.has(other) or other == tag)
     }
 
-    proof layout.contest(@tags(), @settings.block_count, carried, slot)
+    invariant contested.size
+      <= distance(home, slot, slot_count)
+      <= distance(home, vacancy, slot_count)
+    invariant layout.is_chain(before.tags(), @tags(), tag, home, contested, carried, slot)
+    decreases distance(slot, vacancy, slot_count)
+
+    proof layout.contest(@tags(), slot_count, carried, slot)
     held = @tag_at(slot)
     if carried.outranks(held) {
       @set_tag(slot, carried)
@@ -132,19 +145,32 @@ pub fn Disk.insert(edit self, tag: Tag) -> Placement {
       carried = held
     }
 
+    prove slot != vacancy
     slot = @next(slot)
   }
 
   // The blocks follow their tags, last first, so that each is copied just once.
   spec after = @tags()
-  for from in reverse contested {
-    invariant @tags() == after
+  spec chain = contested + [slot]
+  prove layout.is_shifted_along(before.tags(), after, tag, chain)
+  for at, from in reverse contested {
+    invariant @settings == old @settings and @used == old @used
+    invariant @tags() == after and @view().is_framed() and slot == chain[at]
+    invariant every other in 0..slot_count {
+      chain[at + 1..].has(other) or @blocks()[other] == before.blocks()[other]
+    }
+
+    invariant every i in at + 1..chain.size { @blocks()[chain[i]] == before.blocks()[chain[i - 1]] }
 
     @copy_block(from, slot)
     slot = from
   }
 
-  if not contested.is_empty() { @erase_block(slot) }
+  if not contested.is_empty() { @erase_from(slot, 0) }
+  prove before.has_bytes_from(before)
+  prove @blocks()[chain[0]] == zeros(@settings.block_size)
+  proof @view().bytes_follow_chain(before, tag, chain)
+  proof @view().is_sound_if_bytes_followed(before)
   @used += 1
   Placement { slot, moves: contested.size }
 }
@@ -152,24 +178,45 @@ pub fn Disk.insert(edit self, tag: Tag) -> Placement {
 // Erases the block in a slot, and returns how many others shifted back as a result.
 pub fn Disk.remove(edit self, slot: Size) -> Size {
   require @tag_at(slot) != vacant
-  spec before = (old self).tags()
-  claim if (old self).is_settled() {
-    @is_settled() and every other: Tag {
-      other == vacant or @tags().has(other) == (before.has(other) and other != before[slot])
-    }
+  spec before = (old self).view()
+  spec slot_count = (old self).settings.block_count
+  spec gone = before.tags()[slot]
+  proved require @is_sound()
+  claim never panics
+  claim terminates
+  claim @is_sound() and @settings == old @settings and @used == old @used - 1
+  claim every other: Tag { @view().has(other) == (before.has(other) and other != gone) }
+  claim every other: Tag {
+    other == gone or @view().block_of(other) == before.block_of(other)
   }
 
-  proof layout.open_hole(before, @settings.block_count, slot)
+  claim result < slot_count
+
+  // No block has passed over the weakest, so the hole stops there at the latest, even on a full
+  // disk.
+  spec last = layout.weakest(before.tags())
+  proof layout.open_hole(before.tags(), slot_count, slot)
   var hole = slot, probe = @next(slot), moves = 0
   @set_tag(hole, vacant)
   loop {
-    invariant if (old self).is_settled() {
-      layout.is_filling(@tags(), @settings.block_count, hole, probe) and every other: Tag {
-        other == vacant or @tags().has(other) == (before.has(other) and other != before[slot])
-      }
+    invariant @settings == old @settings and @used == old @used
+    invariant hole < slot_count and probe < slot_count
+    invariant @view().is_framed() and @view().used() == @used - 1
+    invariant layout.is_filling(@tags(), slot_count, hole, probe)
+    invariant @tags()[hole] == vacant
+    invariant every other: Tag {
+      other == vacant or @tags().has(other) == (before.has(other) and other != gone)
     }
 
-    proof layout.shift_back(@tags(), @settings.block_count, hole, probe)
+    invariant every at in 0..slot_count {
+      at == hole or @blocks()[at] == before.block_of(@tags()[at])
+    }
+
+    invariant layout.is_never_passed(@tags(), slot_count, last)
+    invariant 0 <= moves and moves + distance(hole, last, slot_count) < slot_count
+    decreases (distance(hole, last, slot_count), distance(probe, hole, slot_count))
+
+    proof layout.shift_back(@tags(), slot_count, hole, probe)
     held = @tag_at(probe)
     if held == vacant { break }
 
@@ -186,32 +233,65 @@ pub fn Disk.remove(edit self, slot: Size) -> Size {
     probe = @next(probe)
   }
 
-  @erase_block(hole)
+  @erase_from(hole, 0)
+  proof @view().is_sound_if_bytes_followed(before)
   @used -= 1
   moves
 }
 
+// Replaces some of the bytes of the block in a slot.
+pub fn Disk.write(edit self, slot: Size, offset: Size, bytes: [u8]) {
+  require slot < @settings.block_count, offset + bytes.size <= @settings.block_size
+  spec was = (old self).view().blocks()[slot]
+  claim @settings == old @settings and @used == old @used
+  claim @view()
+    .is_with_block((old self).view(), slot, was[..offset] + bytes + was[offset + bytes.size..])
+
+  start = @block_start(slot) + offset
+  @image[start..start + bytes.size].copy_from(bytes)
+  proof @view().only_slot_changed((old self).view(), slot)
+}
+
+// Zeros the block in a slot, from an offset to its end.
+pub fn Disk.erase_from(edit self, slot: Size, offset: Size) {
+  require slot < @settings.block_count, offset <= @settings.block_size
+  spec was = (old self).view().blocks()[slot]
+  claim @settings == old @settings and @used == old @used
+  claim @view().is_with_block((old self).view(), slot, was[..offset] + zeros(was.size - offset))
+
+  start = @block_start(slot)
+  @image[start + offset..start + @settings.block_size].fill(0)
+  proof @view().only_slot_changed((old self).view(), slot)
+}
+
 fn Disk.set_tag(edit self, slot: Size, tag: Tag) {
   require slot < @settings.block_count
+  claim @settings == old @settings and @used == old @used
   claim @tags() == (old self).tags().with_item_at(slot, tag)
+  claim @blocks() == (old self).blocks()
+  claim if (old self).view().is_framed() { @view().is_framed() }
 
   start = header_size + slot * tag_size
   tag.store(edit @image[start..start + tag_size])
 }
 
 fn Disk.copy_block(edit self, from: Size, to: Size) {
-  claim @tags() == (old self).tags()
+  require from < @settings.block_count, to < @settings.block_count
+  claim @settings == old @settings and @used == old @used
+  claim @view().is_with_block((old self).view(), to, (old self).blocks()[from])
 
   @image.copy_items(@block_start(from), @block_start(to), @settings.block_size)
+  proof @view().only_slot_changed((old self).view(), to)
 }
 
-fn Disk.erase_block(edit self, slot: Size) {
-  claim @tags() == (old self).tags()
+fn Disk.block_start(self, slot: Size) -> Size {
+  require slot < @settings.block_count
+  claim result == @settings.slots_start() + slot * @settings.block_size
+  claim result + @settings.block_size <= @image.size
 
-  @block(slot).fill(0)
+  proof mul_monotonic(slot + 1, @settings.block_count, @settings.block_size)
+  @slots_start + slot * @settings.block_size
 }
-
-fn Disk.block_start(self, slot: Size) -> Size { @slots_start + slot * @settings.block_size }
 
 fn Disk.next(self, slot: Size) -> Size {
   if slot + 1 == @settings.block_count { 0 } else { slot + 1 }

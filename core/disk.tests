@@ -8,7 +8,7 @@ fn small_disk(block_count: Int) -> Disk { Disk.new(Settings { block_count, block
 fn Disk.add(edit self, tag: Tag) {
   slot = @insert(tag).slot
   expect @block(slot).all(byte => byte == 0)
-  @block(slot).fill(u8.wrap(tag.number))
+  @write(slot, 0, [u8.wrap(tag.number); 32])
 }
 
 fn Disk.drop(edit self, tag: Tag) { _ = @remove(@find(tag) else panic("the block was added")) }

@@ -96,7 +96,7 @@ pub fn File.resize(edit self, edit disk: Disk, size: Size) -> Size {
   // What's cut from the new last block would otherwise stay behind in its padding.
   if size < @size {
     kept = @contents_start() + size - (needed - 1) * disk.settings.block_size
-    disk.block(@slot_of(disk, needed - 1))[kept..].fill(0)
+    disk.erase_from(@slot_of(disk, needed - 1), kept)
   }
 
   @size = size
@@ -126,9 +126,10 @@ fn File.drop_blocks(self, edit disk: Disk, from: Size, to: Size) -> Size {
 }
 
 fn File.write_sizes(self, edit disk: Disk) {
-  edit block = disk.block(@slot_of(disk, 0))
-  block.store_le64(0, u64(@size))
-  block.store_le64(8, u64(@path_size))
+  var sizes = [u8(0); path_start]
+  sizes[..].store_le64(0, u64(@size))
+  sizes[..].store_le64(8, u64(@path_size))
+  @write_record(edit disk, 0, sizes)
 }
 
 fn File.read_record(self, disk: Disk, start: Size, size: Size) -> List<u8> {
@@ -149,7 +150,7 @@ fn File.write_record(self, edit disk: Disk, start: Size, bytes: [u8]) {
   var done = 0, index = start / block_size, skip = start % block_size
   while done < bytes.size {
     piece = bytes[done..].first_items(block_size - skip)
-    disk.block(@slot_of(disk, index))[skip..skip + piece.size].copy_from(piece)
+    disk.write(@slot_of(disk, index), skip, piece)
     done += piece.size
     index += 1
     skip = 0

@@ -48,6 +48,8 @@ pub spec fn Image.is_framed(self) -> Bool {
     }
 }
 
+pub spec fn Image.used(self) -> Int { @tags().count(held => held != vacant) }
+
 pub spec fn Image.has(self, tag: Tag) -> Bool { tag != vacant and @tags().has(tag) }
 
 // The bytes of the block with this tag, or zeros if there isn't one.
@@ -126,4 +128,74 @@ pub proof fn byte_in_slot(image: Image, slot: Int, offset: Int) {
   claim at < image.bytes.size and image.blocks()[slot][offset] == image.bytes[at]
 
   mul_monotonic(slot + 1, settings.block_count, settings.block_size)
+}
+
+pub proof fn Image.is_empty_if_zeroed(self) {
+  require @bytes.size == @settings.image_size(), @bytes[..header_size] == @settings.header()
+  require every at in header_size..@bytes.size { @bytes[at] == 0 }
+  claim @is_sound() and @used() == 0 and every held in @tags() { held == vacant }
+
+  prove every slot in 0..@settings.block_count { @tags()[slot] == vacant }
+  prove every slot in 0..@settings.block_count { @blocks()[slot] == zeros(@settings.block_size) }
+}
+
+// Whether this is the other image, with new bytes in one slot.
+pub spec fn Image.is_with_block(self, other: Image, slot: Int, block: [u8]) -> Bool {
+  0 <= slot < other.settings.block_count
+    and @settings == other.settings
+    and @tags() == other.tags()
+    and @blocks() == other.blocks().with_item_at(slot, block)
+    and (@is_framed() or not other.is_framed())
+}
+
+// Slots don't overlap each other, the tags or the frame.
+pub proof fn Image.only_slot_changed(self, before: Image, slot: Int) {
+  spec start = @settings.slots_start() + slot * @settings.block_size
+
+  require @settings == before.settings, 0 <= slot < @settings.block_count
+  require @bytes.size == @settings.image_size(), before.bytes.size == @bytes.size
+  require every at in 0..@bytes.size {
+    start <= at < start + @settings.block_size or @bytes[at] == before.bytes[at]
+  }
+
+  claim @is_with_block(before, slot, @span(start, @settings.block_size))
+
+  prove every other in 0..@settings.block_count {
+    other == slot or @blocks()[other] == before.blocks()[other]
+  } by {
+    if other < slot { mul_monotonic(other + 1, slot, @settings.block_size) }
+    if slot < other { mul_monotonic(slot + 1, other, @settings.block_size) }
+  }
+}
+
+pub proof fn Image.bytes_follow_chain(self, before: Image, tag: Tag, chain: [Size]) {
+  require @settings == before.settings, before.has_bytes_from(before), not before.has(tag)
+  require layout.is_shifted_along(before.tags(), @tags(), tag, chain)
+  require @blocks()[chain[0]] == zeros(@settings.block_size)
+  require every i in 1..chain.size { @blocks()[chain[i]] == before.blocks()[chain[i - 1]] }
+  require every slot in 0..@settings.block_count {
+    chain.has(slot) or @blocks()[slot] == before.blocks()[slot]
+  }
+
+  claim @has_bytes_from(before)
+}
+
+pub proof fn Image.is_sound_if_bytes_followed(self, before: Image) {
+  require @settings == before.settings, @is_framed(), @has_bytes_from(before)
+  require layout.is_settled(@tags(), @settings.block_count)
+  claim @is_sound()
+  claim every tag: Tag {
+    if @has(tag) { @block_of(tag) == before.block_of(tag) }
+  }
+}
+
+// No tag is in two slots, so changing one slot's bytes changes one block.
+pub proof fn Image.only_block_changed(self, before: Image, slot: Int, block: [u8]) {
+  require before.is_sound(), @is_with_block(before, slot, block), before.tags()[slot] != vacant
+  claim @is_sound() and @block_of(before.tags()[slot]) == block
+  claim every tag: Tag {
+    tag == before.tags()[slot] or @block_of(tag) == before.block_of(tag)
+  }
+
+  layout.has_no_tag_twice(@tags(), @settings.block_count)
 }

@@ -8,6 +8,11 @@ pub spec fn is_between(from: Int, slot: Int, to: Int) -> Bool {
   if from <= to { from <= slot < to } else { from <= slot or slot < to }
 }
 
+// How many steps forward it is from one slot to another.
+pub spec fn distance(from: Int, to: Int, slot_count: Int) -> Int {
+  if from <= to { to - from } else { to + slot_count - from }
+}
+
 pub spec fn home_of(tag: Tag, slot_count: BlockCount) -> Int {
   opaque
 
@@ -64,6 +69,15 @@ proof fn never_outranks(a: [Tag], b: [Tag], slot_count: BlockCount, at: Int) {
   }
 }
 
+pub proof fn has_no_tag_twice(tags: [Tag], slot_count: BlockCount) {
+  require is_settled(tags, slot_count)
+  claim every i in 0..slot_count {
+    every j in 0..slot_count { tags[i] == vacant or tags[i] != tags[j] or i == j }
+  }
+
+  is_strict_order()
+}
+
 pub proof fn is_strict_order() {
   claim every a: Tag {
     not beats(a, a) and not beats(vacant, a) and (a == vacant or beats(a, vacant))
@@ -116,6 +130,56 @@ pub proof fn contest(tags: [Tag], slot_count: BlockCount, carried: Tag, slot: In
   }
 
   is_strict_order()
+}
+
+// Whether a new tag has taken the chain's first slot, and each tag in the chain the next slot in
+// it.
+pub spec fn is_shifted_along(before: [Tag], after: [Tag], tag: Tag, chain: [Size]) -> Bool {
+  after.size == before.size
+    and chain.size > 0
+    and (every slot in chain { slot < before.size })
+    and chain.all_distinct(slot => slot)
+    and after[chain[0]] == tag
+    and (every i in 1..chain.size { after[chain[i]] == before[chain[i - 1]] })
+    and every slot in 0..before.size { chain.has(slot) or after[slot] == before[slot] }
+}
+
+// Partway through an insertion, the carried tag is the one that was last in the chain, all of which
+// is behind this slot.
+pub spec fn is_chain(
+  before: [Tag],
+  after: [Tag],
+  tag: Tag,
+  home: Int,
+  chain: [Size],
+  carried: Tag,
+  slot: Int,
+) -> Bool {
+  (every passed in chain { is_between(home, passed, slot) })
+    and if chain.size == 0 {
+      after == before and carried == tag
+    } else {
+      is_shifted_along(before, after, tag, chain) and carried == before[chain[chain.size - 1]]
+    }
+}
+
+// The slot of the tag that loses to all the others, which is a vacant slot if there's one.
+pub spec fn weakest(tags: [Tag]) -> Int {
+  require tags.size > 0
+  decreases tags.size
+  claim 0 <= result < tags.size and every held in tags { not beats(tags[result], held) } by {
+    is_strict_order()
+  }
+
+  if tags.size == 1 { return 0 }
+  earlier = weakest(tags[..tags.size - 1])
+  if beats(tags[earlier], tags[tags.size - 1]) { tags.size - 1 } else { earlier }
+}
+
+pub spec fn is_never_passed(tags: [Tag], slot_count: BlockCount, slot: Int) -> Bool {
+  every at, held in tags {
+    held == vacant or not is_between(home_of(held, slot_count), slot, at)
+  }
 }
 
 // Partway through a removal, the layout is settled but for one hole, and no block between there and
