@@ -9,6 +9,18 @@ pub spec data Entry { path: [u8], contents: [u8] }
 // Where the entry's record ends, and its padding starts.
 pub spec fn Entry.end(self) -> Int { path_start + @path.size + @contents.size }
 
+// The bytes cut short, or extended with zeros.
+pub spec fn resized(bytes: [u8], size: Int) -> [u8] {
+  if 0 <= size <= bytes.size { bytes[..size] } else { bytes + zeros(size - bytes.size) }
+}
+
+// The bytes with a part written at an offset, after filling any gap with zeros.
+pub spec fn overwritten(bytes: [u8], offset: Int, part: [u8]) -> [u8] {
+  require offset >= 0
+
+  resized(bytes, offset) + part + bytes[min(offset + part.size, bytes.size)..]
+}
+
 pub spec fn blocks_for(settings: Settings, size: Int) -> Int {
   opaque
 
@@ -222,4 +234,28 @@ pub proof fn zeros_past_last_block(image: Image, owner: Owner, count: Int) {
   claim every at in count * image.settings.block_size..capacity(image.settings) {
     record_of(image, owner)[at] == 0
   }
+}
+
+// New bytes in the slot of one of an owner's blocks change just that part of its record.
+pub proof fn one_block_changed(before: Image, after: Image, owner: Owner, index: Int, slot: Int) {
+  require 0 <= index < before.settings.block_count, 0 <= slot < after.settings.block_count
+  require before.is_sound(), after.is_with_block(before, slot, after.blocks()[slot])
+  require before.tags()[slot] == owner.tag(index)
+
+  spec start = index * before.settings.block_size
+  spec end = start + before.settings.block_size
+  claim after.is_sound() and spares_others(before, after, owner)
+  claim 0 <= start and end <= capacity(before.settings)
+  claim record_of(before, owner)[start..end] == before.blocks()[slot]
+  claim record_of(after, owner)
+    == overwritten(record_of(before, owner), start, after.blocks()[slot])
+
+  after.only_block_changed(before, slot, after.blocks()[slot])
+  block_in_record(before, owner, index)
+  block_in_record(after, owner, index)
+  rest_of_record(before, after, owner, index, index + 1)
+}
+
+pub proof fn more_bytes_more_blocks(settings: Settings, fewer: Int, more: Int) {
+  claim if fewer <= more { blocks_for(settings, fewer) <= blocks_for(settings, more) }
 }
