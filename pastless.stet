@@ -9,7 +9,9 @@ pub module
 import ./core/checker
 import ./core/disk { Disk }
 import ./core/file { File }
+import ./core/record { Entry, entry_of, overwritten, resized }
 import ./core/settings
+import ./core/tag { Owner }
 
 pub type BlockSize = settings.BlockSize
 
@@ -17,6 +19,7 @@ pub type BlockCount = settings.BlockCount
 
 pub type Settings = settings.Settings
 pub type Damage = checker.Damage
+pub type Moves = file.Moves
 
 // No problem holds a path, so that logging one can't record who wrote, and when.
 pub type Problem =
@@ -37,12 +40,22 @@ Problem is Shown {
 }
 
 pub type Volume { disk: Disk }
+  // Its image is the header and whole files in the one allowed layout, and every other byte is
+  // zero.
+  claim file.is_intact(@disk)
   claim every pub method {
     if fails { identical(self, old self) }
   }
 
 // Returns an empty volume. Its whole image is allocated now.
-pub fn Volume.new(settings: Settings) -> Volume { Volume { disk: Disk.new(settings) } }
+pub fn Volume.new(settings: Settings) -> Volume {
+  claim result.settings() == settings and result.free_blocks() == settings.block_count
+  claim every owner: Owner { result.file_of(owner) is none }
+
+  disk = Disk.new(settings)
+  proof record.has_no_files(disk.view())
+  Volume { disk }
+}
 
 // Returns the volume that has this image, if the image passes `check`.
 pub fn Volume.open(take image: List<u8>) -> Volume fails Damage {
@@ -60,13 +73,30 @@ pub fn Volume.image(self) -> [u8] { @disk.image }
 
 pub fn Volume.free_blocks(self) -> Size { @disk.free() }
 
-pub fn Volume.has(self, path: Str) -> Bool { File.find(@disk, path) is not none }
+pub fn Volume.has(self, path: Str) -> Bool {
+  claim result == (@file_at(path) is not none)
 
-pub fn Volume.size(self, path: Str) -> Size fails Problem { @existing(path).size }
+  File.find(@disk, path) is not none
+}
+
+pub fn Volume.size(self, path: Str) -> Size fails Problem {
+  claim succeeds == @is_file(path)
+  claim if succeeds { result == @contents(path).size }
+
+  @existing(path).size
+}
 
 // Returns the paths that start with the prefix, such as "tips/", sorted by their bytes. It reads
 // every slot's tag and every file's path.
 pub fn Volume.paths(self, prefix: Str = "") -> List<Text> {
+  claim every path in result { path.starts_with(prefix) and @is_file(path) }
+  claim every path in result { @file_at(path) is some(entry) and entry.path == path.bytes }
+  claim every owner: Owner {
+    if @file_of(owner) is some(entry) and prefix.bytes.is_prefix_of(entry.path) {
+      any path in result { @owner_of(path) == owner }
+    }
+  }
+
   File.all(@disk)
     .map(found => found.path(@disk))
     .into_filtered(path => path.starts_with(prefix))
@@ -74,51 +104,102 @@ pub fn Volume.paths(self, prefix: Str = "") -> List<Text> {
 }
 
 pub fn Volume.read(self, path: Str) -> List<u8> fails Problem {
+  claim succeeds == @is_file(path)
+  claim if succeeds { result == @contents(path) }
+
   found = @existing(path)
   found.read(@disk, 0, found.size)
 }
 
 // Returns up to `size` bytes from an offset. There are fewer only if the file ends first.
 pub fn Volume.read_at(self, path: Str, offset: Size, size: Size) -> List<u8> fails Problem {
+  spec whole = @contents(path)
+  claim succeeds == @is_file(path)
+  claim if succeeds {
+    result == whole[min(offset, whole.size)..min(offset + size, whole.size)]
+  }
+
   found = @existing(path)
   if offset >= found.size { [] } else { found.read(@disk, offset, min(size, found.size - offset)) }
 }
 
 // Adds a file, unless one already has that path.
-pub fn Volume.create(edit self, path: Str, contents: [u8]) -> ignorable Size fails Problem {
+pub fn Volume.create(edit self, path: Str, contents: [u8]) -> ignorable Moves fails Problem {
+  spec was = old self
+  claim succeeds
+    == (file.is_path(path) and not was.is_file(path) and was.has_room(path, contents.size))
+  claim if succeeds { @is_with_file(was, path, contents) }
+
   if @lookup(path) is not none { fail :already_exists }
   @need_room(file.blocks_needed(@disk.settings, path.size, contents.size))
   file.create(edit @disk, path, contents)
 }
 
 // Adds a file, or replaces all the contents of the one that has that path.
-pub fn Volume.write(edit self, path: Str, contents: [u8]) -> ignorable Size fails Problem {
+pub fn Volume.write(edit self, path: Str, contents: [u8]) -> ignorable Moves fails Problem {
+  claim succeeds == (file.is_path(path) and (old self).has_room(path, contents.size))
+  claim if succeeds { @is_with_file(old self, path, contents) }
+
   found = @lookup(path) else return @create(path, contents)
   @resize_and_write(found, contents.size, 0, contents)
 }
 
 // Writes at an offset in a file. If that's past its end, the gap is filled with zeros, which take
 // room like any other bytes. Writing no bytes does nothing.
-pub fn Volume.write_at(edit self, path: Str, offset: Size, bytes: [u8]) -> ignorable Size
+pub fn Volume.write_at(edit self, path: Str, offset: Size, bytes: [u8]) -> ignorable Moves
     fails Problem {
+  spec was = (old self).contents(path)
+  spec now = if bytes.is_empty() { was } else { overwritten(was, offset, bytes) }
+  claim succeeds == ((old self).is_file(path) and (old self).has_room(path, now.size))
+  claim if succeeds { @is_with_file(old self, path, now) }
+
   found = @existing(path)
   if bytes.is_empty() { return 0 }
   @resize_and_write(found, max(found.size, offset + bytes.size), offset, bytes)
 }
 
-pub fn Volume.append(edit self, path: Str, bytes: [u8]) -> ignorable Size fails Problem {
+pub fn Volume.append(edit self, path: Str, bytes: [u8]) -> ignorable Moves fails Problem {
+  spec now = (old self).contents(path) + bytes
+  claim succeeds == ((old self).is_file(path) and (old self).has_room(path, now.size))
+  claim if succeeds { @is_with_file(old self, path, now) }
+
   found = @existing(path)
   @resize_and_write(found, found.size + bytes.size, found.size, bytes)
 }
 
 // Cuts a file short, or extends it with zeros.
-pub fn Volume.resize(edit self, path: Str, size: Size) -> ignorable Size fails Problem {
+pub fn Volume.resize(edit self, path: Str, size: Size) -> ignorable Moves fails Problem {
+  claim succeeds == ((old self).is_file(path) and (old self).has_room(path, size))
+  claim if succeeds {
+    @is_with_file(old self, path, resized((old self).contents(path), size))
+  }
+
   @resize_and_write(@existing(path), size, 0, [])
 }
 
 // Gives a file a path that no file has. Positions come from the path, so this rewrites all the
 // file's blocks, and counts each as a move. It holds a copy of the contents meanwhile.
-pub fn Volume.rename(edit self, from: Str, to: Str) -> ignorable Size fails Problem {
+pub fn Volume.rename(edit self, from: Str, to: Str) -> ignorable Moves fails Problem {
+  spec was = old self
+  spec moved = Entry { path: to.bytes, contents: was.contents(from) }
+  spec growth = record.blocks_for(was.settings(), moved.end()) - was.blocks_at(from)
+  claim succeeds
+    == (was.is_file(from)
+      and file.is_path(to)
+      and not was.is_file(to)
+      and growth <= was.free_blocks())
+  claim if succeeds {
+    @settings() == was.settings()
+      and @free_blocks() == was.free_blocks() - growth
+      and @file_at(from) is none
+      and @file_at(to) == moved
+      and every other: Owner {
+        other == was.owner_of(from)
+          or other == was.owner_of(to)
+          or @file_of(other) == was.file_of(other)
+      }
+  }
+
   found = @existing(from)
   if @lookup(to) is not none { fail :already_exists }
   needed = file.blocks_needed(@disk.settings, to.size, found.size)
@@ -129,7 +210,10 @@ pub fn Volume.rename(edit self, from: Str, to: Str) -> ignorable Size fails Prob
   needed + shifted_back + file.create(edit @disk, to, contents)
 }
 
-pub fn Volume.remove(edit self, path: Str) -> ignorable Size fails Problem {
+pub fn Volume.remove(edit self, path: Str) -> ignorable Moves fails Problem {
+  claim succeeds == (old self).is_file(path)
+  claim if succeeds { @is_changed_from(old self, path, none) }
+
   @existing(path).remove(edit @disk)
 }
 
@@ -140,8 +224,22 @@ fn Volume.lookup(self, path: Str) -> File? fails Problem {
 
 fn Volume.existing(self, path: Str) -> File fails Problem { @lookup(path) else fail :missing }
 
-fn Volume.resize_and_write(edit self, found: File, size: Int, offset: Size, bytes: [u8]) -> Size
+fn Volume.resize_and_write(edit self, found: File, size: Int, offset: Size, bytes: [u8]) -> Moves
     fails Problem {
+  spec before = (old self).disk
+  spec was = found.entry(before)
+  spec entry = Entry { ..was, contents: overwritten(resized(was.contents, size), offset, bytes) }
+  spec growth =
+    record.blocks_for(before.settings, entry.end()) - record.blocks_for(before.settings, was.end())
+  proved require found.is_on(@disk) and offset + bytes.size <= size <= 1 << 57
+  claim succeeds == (growth <= before.free())
+  claim if succeeds {
+    record.sets_only(before.view(), @disk.view(), found.owner, entry)
+      and @disk.used == before.used + growth
+  } else {
+    identical(self, old self)
+  }
+
   needed = file.blocks_needed(@disk.settings, found.path_size, size)
   @need_room(needed - found.block_count(@disk.settings))
 
@@ -153,4 +251,42 @@ fn Volume.resize_and_write(edit self, found: File, size: Int, offset: Size, byte
 
 fn Volume.need_room(self, more_blocks: Int) fails Problem {
   if more_blocks > @disk.free() { fail :full(more_blocks - @disk.free()) }
+}
+
+// The claims above are written in these terms, which are never compiled. A file is known by its
+// owner, which is the hash of its path.
+
+internal spec fn Volume.owner_of(self, path: Str) -> Owner { Owner.of(@disk.settings.salt, path) }
+
+internal spec fn Volume.file_of(self, owner: Owner) -> Entry? { entry_of(@disk.view(), owner) }
+
+internal spec fn Volume.file_at(self, path: Str) -> Entry? { @file_of(@owner_of(path)) }
+
+internal spec fn Volume.is_file(self, path: Str) -> Bool {
+  file.is_path(path) and @file_at(path) is not none
+}
+
+spec fn Volume.contents(self, path: Str) -> [u8] { @file_at(path)?.contents else [] }
+
+spec fn Volume.stored_path(self, path: Str) -> [u8] { @file_at(path)?.path else path.bytes }
+
+spec fn Volume.blocks_at(self, path: Str) -> Int {
+  entry = @file_at(path) else return 0
+  record.blocks_for(@disk.settings, entry.end())
+}
+
+// Whether the free blocks and its own are enough for the file to have this size.
+spec fn Volume.has_room(self, path: Str, size: Int) -> Bool {
+  end = file.path_start + @stored_path(path).size + size
+  record.blocks_for(@disk.settings, end) <= @disk.free() + @blocks_at(path)
+}
+
+// Whether this is the other volume with just one file changed, and with no block gone astray.
+spec fn Volume.is_changed_from(self, was: Volume, path: Str, stored: Entry?) -> Bool {
+  record.sets_only(was.disk.view(), @disk.view(), was.owner_of(path), stored)
+    and @disk.free() + @blocks_at(path) == was.disk.free() + was.blocks_at(path)
+}
+
+spec fn Volume.is_with_file(self, was: Volume, path: Str, contents: [u8]) -> Bool {
+  @is_changed_from(was, path, Entry { path: was.stored_path(path), contents })
 }

@@ -166,6 +166,11 @@ pub proof fn reads_back(image: Image, owner: Owner, stored: Entry?) {
   claim entry_of(image, owner) == stored
 }
 
+pub proof fn has_no_files(image: Image) {
+  require every tag: Tag { not image.has(tag) }
+  claim has_whole_files(image) and every owner: Owner { entry_of(image, owner) is none }
+}
+
 // A change to one owner's blocks that leaves it a whole file, or nothing, harms no other file.
 pub proof fn one_file_changed(before: Image, after: Image, owner: Owner, stored: Entry?) {
   require has_whole_files(before), spares_others(before, after, owner), stores(after, owner, stored)

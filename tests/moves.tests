@@ -23,7 +23,7 @@ fn count_moved(before: Map<List<u8>, Int>, after: Map<List<u8>, Int>) -> Int {
   after.count((tag, slot) => before.get(tag) is some(was) and was != slot)
 }
 
-fn expect_honest_count(edit volume: Volume, call: fn(edit Volume) -> Size fails pastless.Problem) {
+fn expect_honest_count(edit volume: Volume, call: fn(edit Volume) -> Int fails pastless.Problem) {
   before = positions(volume)
   reported = call(edit volume)
   expect reported == count_moved(before, positions(volume))
