@@ -168,6 +168,19 @@ pub proof fn Image.only_slot_changed(self, before: Image, slot: Int) {
   }
 }
 
+pub proof fn Image.only_tag_changed(self, before: Image, slot: Int) {
+  spec start = header_size + slot * tag_size
+
+  require @settings == before.settings, 0 <= slot < @settings.block_count
+  require before.is_framed(), before.bytes.size == @bytes.size
+  require every at in 0..@bytes.size {
+    start <= at < start + tag_size or @bytes[at] == before.bytes[at]
+  }
+
+  claim @is_framed() and @blocks() == before.blocks()
+  claim @tags() == before.tags().with_item_at(slot, Tag.load(@span(start, tag_size)))
+}
+
 pub proof fn Image.bytes_follow_chain(self, before: Image, tag: Tag, chain: [Size]) {
   require @settings == before.settings, before.has_bytes_from(before), not before.has(tag)
   require layout.is_shifted_along(before.tags(), @tags(), tag, chain)

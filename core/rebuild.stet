@@ -1,82 +1,241 @@
 // Builds the image of some files from nothing. It never moves a block, and shares none of the
 // disk's code for doing so, which makes it a fair check on that code.
 import ./file
+import ./image { Image, zeros }
 import ./layout { beats, distance, home_of, is_between }
-import ./settings { BlockCount, BlockSize, Settings, header_size, tag_size }
+import ./record { Entry, blocks_for, entry_of, has_blocks, record_of, spares_others, stores }
+import ./settings { BlockCount, Settings, header_size, tag_size }
 import ./tag { Owner, Tag, vacant }
+
+part proofs/rebuild
 
 // The contents are borrowed in pieces, so that a check holds two images and no third copy.
 pub data Document { path: Text, pieces: List<[u8]> }
 
-fn Document.size(self) -> Size { @pieces.sum(piece => piece.size) }
+fn Document.size(self) -> Size {
+  proved require @entry().contents.size <= 1 << 48
+  claim result == @entry().contents.size
 
-// The documents have to fit, and have different paths.
+  proof size_of_joined(@pieces)
+  @pieces.sum(piece => piece.size)
+}
+
+pub spec fn Document.entry(self) -> Entry {
+  Entry { path: @path.bytes, contents: joined_end_to_end(@pieces) }
+}
+
+pub spec fn Document.owner(self, settings: Settings) -> Owner { Owner.of(settings.salt, @path) }
+
+pub spec fn Document.blocks(self, settings: Settings) -> Int {
+  blocks_for(settings, @entry().end())
+}
+
+pub spec fn total_blocks(settings: Settings, documents: [Document]) -> Int {
+  documents.sum(document => document.blocks(settings))
+}
+
+// Whether the documents fit, and have valid paths with different hashes.
+pub spec fn can_be_stored(settings: Settings, documents: [Document]) -> Bool {
+  total_blocks(settings, documents) <= settings.block_count
+    and documents.all_distinct(document => document.owner(settings))
+    and every document in documents {
+      file.is_path(document.path) and document.entry().end() <= record.capacity(settings)
+    }
+}
+
+// Whether the image's files are exactly these.
+pub spec fn are_files_of(image: Image, documents: [Document]) -> Bool {
+  (every document in documents {
+    entry_of(image, document.owner(image.settings)) == document.entry()
+  })
+    and every owner: Owner {
+      entry_of(image, owner) is none
+        or any document in documents { document.owner(image.settings) == owner }
+    }
+}
+
 pub fn image_of(settings: Settings, documents: [Document]) -> List<u8> {
+  proved require can_be_stored(settings, documents)
+  claim Image { settings, bytes: result }.is_sound()
+  claim record.has_whole_files(Image { settings, bytes: result })
+  claim are_files_of(Image { settings, bytes: result }, documents)
+
+  tags = all_tags(settings, documents)
+  slots = choose_slots(settings, tags)
+  var image = blank_image(settings, tags, slots), placed = 0
+  spec blank = Image { settings, bytes: image }
+  for done, document in documents {
+    invariant placed == total_blocks(settings, documents[..done]) and 0 <= placed <= tags.size
+    invariant is_written(Image { settings, bytes: image }, blank, documents[..done])
+
+    spec before = Image { settings, bytes: image }
+    proof is_ready_to_write(before, blank, documents, done, tags)
+    prove placed + document.blocks(settings) <= tags.size
+    prove every index in 0..document.blocks(settings) {
+      tags[placed + index] == document.owner(settings).tag(index)
+    }
+
+    placed += write_record(edit image, settings, slots[placed..], document)
+    proof one_more_written(before, Image { settings, bytes: image }, blank, documents, done)
+  }
+
+  proof all_written(Image { settings, bytes: image }, blank, documents, tags)
+  image
+}
+
+fn all_tags(settings: Settings, documents: [Document]) -> List<Tag> {
+  proved require can_be_stored(settings, documents)
+  claim result.size == total_blocks(settings, documents) and result.all_distinct(tag => tag)
+  claim are_tags_of(settings, result, documents)
+  claim are_in_order(settings, result, documents, documents.size)
+
   var tags = List<Tag>()
-  for document in documents {
+  for done, document in documents {
+    invariant tags.size == total_blocks(settings, documents[..done])
+      and tags.all_distinct(tag => tag)
+    invariant are_tags_of(settings, tags, documents[..done])
+    invariant are_in_order(settings, tags, documents, done)
+
     owner = Owner.of(settings.salt, document.path)
+    spec earlier = tags
+    prove every tag in earlier { tag.owner != owner }
+    prove total_blocks(settings, documents[..done + 1]) <= total_blocks(settings, documents)
     for index in 0..file.blocks_needed(settings, document.path.size, document.size()) {
+      invariant tags.size == earlier.size + index and earlier.is_prefix_of(tags)
+      invariant tags_at(tags, earlier.size, owner, index)
+
       tags.push(owner.tag(index))
+    }
+
+    prove every tag: Tag {
+      if tag.owner == owner and 1 <= tag.number <= document.blocks(settings) {
+        tags[earlier.size + Int(tag.number) - 1] == tag
+      }
     }
   }
 
-  slots = choose_slots(settings, tags)
+  tags
+}
+
+// Returns an image that has each tag in its slot, and only zeros in the blocks.
+fn blank_image(settings: Settings, tags: [Tag], slots: [Size]) -> List<u8> {
+  proved require is_placement(tags, slots, settings.block_count) and not tags.has(vacant)
+  claim is_blank(Image { settings, bytes: result }, tags, slots)
+
   var image = List.filled(settings.image_size(), u8(0))
   image[..header_size].copy_from(settings.header())
+  spec empty = Image { settings, bytes: image }
+  proof empty.is_empty_if_zeroed()
   for at, slot in slots {
+    invariant image.size == settings.image_size()
+    invariant has_only_tags(Image { settings, bytes: image }, tags[..at], slots[..at])
+
+    spec before = Image { settings, bytes: image }
     tags[at].store(edit image[header_size + slot * tag_size..][..tag_size])
+    proof Image { settings, bytes: image }.only_tag_changed(before, slot)
   }
 
-  var placed = 0
-  for document in documents {
-    placed += write_record(
-      edit image[settings.slots_start()..],
-      settings.block_size,
-      slots[placed..],
-      document,
-    )
-  }
-
+  proof placement_is_sound(Image { settings, bytes: image }, tags, slots)
   image
 }
 
 // Writes a document's record to as many of the slots as it needs, and returns how many that was.
-fn write_record(
-  edit blocks: [u8],
-  block_size: BlockSize,
-  slots: [Size],
-  document: Document,
-) -> Size {
+fn write_record(edit image: [u8], settings: Settings, slots: [Size], document: Document) -> Size {
+  spec before = Image { settings, bytes: old image }
+  spec owner = document.owner(settings)
+  spec was = record_of(before, owner)
+  proved require file.is_path(document.path) and document.entry().end() <= was.size
+  proved require has_slots(before, slots, owner, document.blocks(settings))
+  proved require every byte in was { byte == 0 }
+  claim result == document.blocks(settings)
+  claim is_rewritten(
+    before,
+    Image { settings, bytes: image },
+    owner,
+    record_of(Image { settings, bytes: image }, owner),
+  )
+  claim stores(Image { settings, bytes: image }, owner, document.entry())
+
+  spec count = document.blocks(settings)
   head =
     concat([u64(document.size()).le_bytes(), u64(document.path.size).le_bytes(), document.path])
-  var parts: List<[u8]> = [head], written = 0
-  parts.extend(document.pieces)
-  for part in parts {
-    var rest = part
-    while not rest.is_empty() {
-      skip = written % block_size
-      count = min(rest.size, block_size - skip)
-      blocks[slots[written / block_size] * block_size + skip..][..count].copy_from(rest[..count])
-      rest = rest[count..]
-      written += count
-    }
+  prove head.load_le64(0) == document.entry().contents.size
+    and head.load_le64(8) == document.path.size
+  write_bytes(edit image, settings, slots, 0, head, proof_only((owner, count)))
+  var written = head.size
+  for done, piece in document.pieces {
+    invariant written == head.size + joined_end_to_end(document.pieces[..done]).size
+    invariant written <= document.entry().end()
+    invariant is_rewritten(
+      before,
+      Image { settings, bytes: image },
+      owner,
+      record.overwritten(was, 0, head + joined_end_to_end(document.pieces[..done])),
+    )
+
+    proof size_of_joined(document.pieces)
+    proof size_of_joined(document.pieces[..done + 1])
+    prove joined_end_to_end(document.pieces[..done + 1])
+      == joined_end_to_end(document.pieces[..done]) + piece
+    prove written + piece.size <= document.entry().end()
+    write_bytes(edit image, settings, slots, written, piece, proof_only((owner, count)))
+    written += piece.size
   }
 
-  written.ceil_div(block_size)
+  prove record.spells(record_of(Image { settings, bytes: image }, owner), document.entry())
+  written.ceil_div(settings.block_size)
 }
 
-// Whether each tag has a slot to itself, and has only passed slots whose tags outrank it.
-spec fn is_placement(tags: [Tag], slots: [Size], slot_count: BlockCount) -> Bool {
-  slots.size == tags.size
-    and slots.all_distinct(slot => slot)
-    and (every slot in slots { slot < slot_count })
-    and every i, tag in tags {
-      every passed in 0..slot_count {
-        if is_between(home_of(tag, slot_count), passed, slots[i]) {
-          any j in 0..tags.size { slots[j] == passed and beats(tags[j], tag) }
-        }
-      }
-    }
+// Writes part of a record. For the proof, `blocks` is its owner and how many blocks that has.
+fn write_bytes(
+  edit image: [u8],
+  settings: Settings,
+  slots: [Size],
+  start: Size,
+  bytes: [u8],
+  blocks: ProofOnly<(Owner, Int)>,
+) {
+  spec before = Image { settings, bytes: old image }
+  spec owner = blocks.0
+  spec was = record_of(before, owner)
+  proved require has_slots(before, slots, owner, blocks.1)
+  proved require start + bytes.size <= blocks.1 * settings.block_size
+    and start + bytes.size <= was.size
+  claim is_rewritten(
+    before,
+    Image { settings, bytes: image },
+    owner,
+    record.overwritten(was, start, bytes),
+  )
+
+  block_size = settings.block_size
+  slots_start = settings.slots_start()
+  var done = 0
+  while done < bytes.size {
+    invariant 0 <= done <= bytes.size
+    invariant is_rewritten(
+      before,
+      Image { settings, bytes: image },
+      owner,
+      record.overwritten(was, start, bytes[..done]),
+    )
+    decreases bytes.size - done
+
+    spec earlier = Image { settings, bytes: image }
+    (index, skip) = ((start + done) / block_size, (start + done) % block_size)
+    prove index < blocks.1 and index * block_size + skip == start + done
+    proof mul_monotonic(slots[index] + 1, settings.block_count, block_size)
+    count = min(bytes.size - done, block_size - skip)
+    image[slots_start + slots[index] * block_size + skip..][..count].copy_from(
+      bytes[done..done + count]
+    )
+    spec later = Image { settings, bytes: image }
+    proof later.only_slot_changed(earlier, slots[index])
+    prove later.blocks()[slots[index]]
+      == record.overwritten(earlier.blocks()[slots[index]], skip, bytes[done..done + count])
+    proof record.one_block_changed(earlier, later, owner, index, slots[index])
+    done += count
+  }
 }
 
 // Blocks choose in order of priority, and each takes the first vacant slot from its home on.
@@ -125,56 +284,6 @@ fn choose_slots(settings: Settings, tags: [Tag]) -> List<Size> {
 
   proof turns_make_placement(tags, slots, slot_count, ranked, turns)
   slots
-}
-
-proof fn turns_make_placement(
-  tags: [Tag],
-  slots: [Size],
-  slot_count: BlockCount,
-  ranked: [Int],
-  turns: [Int],
-) {
-  require slots.size == tags.size, ranked.size == tags.size, turns.size == slot_count
-  require every index in ranked { 0 <= index < tags.size }
-  require every index in 0..tags.size { ranked.has(index) }
-  require every i in 0..tags.size {
-    every j in 0..i { beats(tags[ranked[j]], tags[ranked[i]]) }
-  }
-
-  require every slot, taken in turns {
-    taken < tags.size and (taken < 0 or slots[ranked[taken]] == slot)
-  }
-
-  require every t in 0..tags.size {
-    slots[ranked[t]] < slot_count and turns[slots[ranked[t]]] == t
-  }
-
-  require every t in 0..tags.size {
-    every passed in 0..slot_count {
-      if is_between(home_of(tags[ranked[t]], slot_count), passed, slots[ranked[t]]) {
-        0 <= turns[passed] < t
-      }
-    }
-  }
-
-  claim is_placement(tags, slots, slot_count)
-
-  prove every i in 0..tags.size {
-    slots[i] < slot_count and turns[slots[i]] >= 0 and ranked[turns[slots[i]]] == i
-  } by {
-    prove ranked.has(i)
-  }
-}
-
-// A vacant slot leads to itself, and a taken one to a later slot with none vacant in between.
-spec fn are_links(onward: [Size], turns: [Int]) -> Bool {
-  onward.size == turns.size and every slot, later in onward {
-    later < onward.size
-      and (later == slot) == (turns[slot] < 0)
-      and every passed in 0..onward.size {
-        if is_between(slot, passed, later) { turns[passed] >= 0 }
-      }
-  }
 }
 
 // Searches shorten the links, so that an image made of colliding paths can't stall the checker.
