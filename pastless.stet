@@ -59,6 +59,8 @@ pub fn Volume.new(settings: Settings) -> Volume {
 
 // Returns the volume that has this image, if the image passes `check`.
 pub fn Volume.open(take image: List<u8>) -> Volume fails Damage {
+  claim if succeeds { result.image() == old image }
+
   Volume { disk: checker.open(image) }
 }
 
