@@ -6,6 +6,11 @@
 
 pub module
 
+// Images and paths may come from anywhere.
+must not panic
+must terminate
+must be proved
+
 import ./core/checker
 import ./core/disk { Disk }
 import ./core/file { File }

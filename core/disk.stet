@@ -17,6 +17,7 @@ pub type Disk {
   slots_start: Size,
 }
   claim @image.size == @settings.image_size() and @slots_start == @settings.slots_start()
+  claim @used <= @settings.block_count
 
 pub spec fn Disk.view(self) -> Image { Image { settings: @settings, bytes: @image } }
 
@@ -177,7 +178,7 @@ pub fn Disk.insert(edit self, tag: Tag) -> Placement {
 
 // Erases the block in a slot, and returns how many others shifted back as a result.
 pub fn Disk.remove(edit self, slot: Size) -> Size {
-  require @tag_at(slot) != vacant
+  require slot < @settings.block_count, @tag_at(slot) != vacant
   spec before = (old self).view()
   spec slot_count = (old self).settings.block_count
   spec gone = before.tags()[slot]
@@ -294,6 +295,8 @@ fn Disk.block_start(self, slot: Size) -> Size {
 }
 
 fn Disk.next(self, slot: Size) -> Size {
+  require slot < @settings.block_count
+
   if slot + 1 == @settings.block_count { 0 } else { slot + 1 }
 }
 
