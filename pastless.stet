@@ -96,6 +96,7 @@ pub fn Volume.size(self, path: Str) -> Size fails Problem {
 // Returns the paths that start with the prefix, such as "tips/", sorted by their bytes. It reads
 // every slot's tag and every file's path.
 pub fn Volume.paths(self, prefix: Str = "") -> List<Text> {
+  claim result.is_sorted()
   claim every path in result { path.starts_with(prefix) and @is_file(path) }
   claim every path in result { @file_at(path) is some(entry) and entry.path == path.bytes }
   claim every owner: Owner {
@@ -296,4 +297,12 @@ spec fn Volume.is_changed_from(self, was: Volume, path: Str, stored: Entry?) -> 
 
 spec fn Volume.is_with_file(self, was: Volume, path: Str, contents: [u8]) -> Bool {
   @is_changed_from(was, path, Entry { path: was.stored_path(path), contents })
+}
+
+internal proof fn Volume.is_fixed_by_its_files(self, other: Volume) {
+  require @settings() == other.settings()
+  require every owner: Owner { @file_of(owner) == other.file_of(owner) }
+  claim @image() == other.image()
+
+  record.same_files_same_bytes(@disk.view(), other.disk.view())
 }

@@ -1,38 +1,46 @@
-// This file is only here for its proofs. The package's users can't import it.
-import ./core/disk { Disk }
-import ./core/layout
-import ./core/settings { Settings }
-import ./core/tag { Tag, vacant }
+// The package's rules, in terms of its public calls alone. This file is only here for its proofs,
+// and the package's users can't import it.
+import ./core/tag { Owner }
+import ./pastless { Problem, Volume }
 
-pub type Change = add(Tag) | drop(Tag)
+// Two volumes with the same settings, paths and contents are identical byte for byte. They can be
+// any two, however they were made or opened, and whatever has been done to them since.
+pub proof fn same_files_same_image(a: Volume, b: Volume) {
+  require a.settings() == b.settings(), a.paths() == b.paths()
+  require every path in a.paths() { a.read(path) == b.read(path) }
+  claim a.image() == b.image()
 
-// Two disks that end up with the same blocks have each in the same slot, whatever their histories.
-pub fn run_two_histories(settings: Settings, first: [Change], second: [Change]) -> (Disk, Disk) {
-  claim if layout.has_same_blocks(result.0.tags(), result.1.tags()) {
-    result.0.tags() == result.1.tags()
+  prove every owner: Owner { a.file_of(owner) == b.file_of(owner) } by {
+    has_file_too(a, b, owner)
+    has_file_too(b, a, owner)
   }
 
-  (a, b) = (run_history(settings, first), run_history(settings, second))
-  prove if layout.has_same_blocks(a.tags(), b.tags()) { a.tags() == b.tags() } by {
-    layout.only_one_layout(a.tags(), b.tags(), settings.block_count)
-  }
-
-  (a, b)
+  a.is_fixed_by_its_files(b)
 }
 
-// It skips a change that can't be made, as a volume would refuse it.
-fn run_history(settings: Settings, changes: [Change]) -> Disk {
-  claim result.settings == settings and result.is_sound()
+proof fn has_file_too(a: Volume, b: Volume, owner: Owner) {
+  require a.settings() == b.settings(), a.paths() == b.paths()
+  require every path in a.paths() { a.read(path) == b.read(path) }
+  claim a.file_of(owner) is none or b.file_of(owner) == a.file_of(owner)
+}
 
-  var disk = Disk.new(settings)
-  for change in changes {
-    match change {
-      :add(tag) => if tag != vacant and disk.free() > 0 and disk.find(tag) is none {
-        _ = disk.insert(tag)
-      }
-      :drop(tag) => if tag != vacant and disk.find(tag) is some(slot) { _ = disk.remove(slot) }
-    }
+// A file that was just added can always be deleted, which restores the earlier image exactly.
+pub fn add_and_delete(edit volume: Volume, path: Str, contents: [u8]) {
+  claim never panics
+  claim volume.image() == (old volume).image()
+
+  volume.create(path, contents) catch _ { return }
+  volume.remove(path) catch _ { never }
+  proof volume.is_fixed_by_its_files(old volume)
+}
+
+// A file reads back as it was written, and any file whose path has another hash reads as it did.
+pub fn write_and_read(edit volume: Volume, path: Str, contents: [u8], other: Str) fails Problem {
+  claim if succeeds { volume.read(path) == contents }
+  claim if volume.owner_of(other) != volume.owner_of(path)
+      and (old volume).read(other) returns was {
+    volume.read(other) == was
   }
 
-  disk
+  volume.write(path, contents)
 }
