@@ -71,7 +71,11 @@ pub fn Volume.open(take image: List<u8>) -> Volume fails Damage {
 
 // Rebuilds the volume's files in a fresh image, and fails unless that's the same byte for byte.
 // There are no checksums, so a changed byte in a file's contents just makes it another file.
-pub fn Volume.check(self) fails Damage { checker.compare_with_rebuild(@disk) }
+pub fn Volume.check(self) fails Damage {
+  claim succeeds
+
+  checker.compare_with_rebuild(@disk)
+}
 
 pub fn Volume.settings(self) -> Settings { @disk.settings }
 

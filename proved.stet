@@ -1,7 +1,7 @@
 // The package's rules, in terms of its public calls alone. This file is only here for its proofs,
 // and the package's users can't import it.
 import ./core/tag { Owner }
-import ./pastless { Problem, Volume }
+import ./pastless { Damage, Problem, Volume }
 
 // Two volumes with the same settings, paths and contents are identical byte for byte. They can be
 // any two, however they were made or opened, and whatever has been done to them since.
@@ -43,4 +43,11 @@ pub fn write_and_read(edit volume: Volume, path: Str, contents: [u8], other: Str
   }
 
   volume.write(path, contents)
+}
+
+// A volume's image always opens, and gives a volume that has the same settings and image.
+pub fn save_and_open(volume: Volume) -> Volume fails Damage {
+  claim succeeds and result.settings() == volume.settings() and result.image() == volume.image()
+
+  Volume.open(volume.image())
 }

@@ -2,6 +2,7 @@
 // The image may have come from anywhere, so nothing in it is trusted.
 import ./disk { Disk }
 import ./file { path_start }
+import ./image { Image }
 import ./layout
 import ./rebuild { Document }
 import ./record { entry_of, record_of }
@@ -27,10 +28,27 @@ Damage is Shown {
   }
 }
 
+// Whether an image is the one that its files should have.
+pub spec fn is_right(image: Image) -> Bool { image.is_sound() and record.has_whole_files(image) }
+
 data Found { tag: Tag, slot: Size }
 
 pub fn open(take image: List<u8>) -> Disk fails Damage {
   claim if succeeds { file.is_intact(result) and result.image == old image }
+  claim every written: Settings {
+    if is_right(Image { settings: written, bytes: old image }) {
+      succeeds and result.settings == written
+    }
+  }
+
+  prove every written: Settings {
+    if is_right(Image { settings: written, bytes: image }) {
+      Settings.from_header(image) == written and image.size == written.image_size()
+    }
+  } by {
+    prove Image { settings: written, bytes: image }.is_framed()
+    written.header_reads_back(image)
+  }
 
   settings = Settings.from_header(image) else fail :bad_header
   if image.size != settings.image_size() { fail :wrong_size(settings.image_size()) }
@@ -40,17 +58,20 @@ pub fn open(take image: List<u8>) -> Disk fails Damage {
 }
 
 pub fn compare_with_rebuild(disk: Disk) fails Damage {
-  claim if succeeds {
-    disk.view().is_sound() and record.has_whole_files(disk.view())
-  }
+  claim succeeds == is_right(disk.view())
 
   rebuilt = rebuild.image_of(disk.settings, recover(disk))
+  prove if is_right(disk.view()) { disk.image == rebuilt } by {
+    record.same_files_same_bytes(disk.view(), Image { settings: disk.settings, bytes: rebuilt })
+  }
+
   if disk.image != rebuilt { fail :differs(disk.image.common_prefix(rebuilt).size) }
 }
 
 // Finds the files by reading every tag, so it doesn't depend on where their blocks are.
 fn recover(disk: Disk) -> List<Document> fails Damage {
   claim if succeeds { rebuild.can_be_stored(disk.settings, result) }
+  claim if is_right(disk.view()) { succeeds and rebuild.are_files_of(disk.view(), result) }
 
   blocks = sorted_blocks(disk)
   runs = blocks.chunks_by(block => block.tag.owner)
@@ -60,9 +81,26 @@ fn recover(disk: Disk) -> List<Document> fails Damage {
     invariant documents.size == done
     invariant rebuild.total_blocks(disk.settings, documents) == runs[..done].sum(run => run.size)
     invariant every at, document in documents { is_made_of(disk, document, runs[at]) }
+    invariant if is_right(disk.view()) {
+      every document in documents {
+        entry_of(disk.view(), document.owner(disk.settings)) == document.entry()
+      }
+    }
+
+    prove if is_right(disk.view()) { are_whole_file(disk, owned) } by {
+      run_is_whole_file(disk, blocks, owned)
+    }
 
     document = recover_file(disk, owned) else fail Damage.broken_file(owned[0].slot)
     documents.push(document)
+  }
+
+  prove every owner: Owner {
+    if entry_of(disk.view(), owner) is not none {
+      any block in blocks { block.tag.owner == owner }
+    }
+  } by {
+    prove disk.view().has(owner.tag(0))
   }
 
   documents
@@ -71,11 +109,15 @@ fn recover(disk: Disk) -> List<Document> fails Damage {
 // Returns every block, in order of owner and then of number.
 fn sorted_blocks(disk: Disk) -> List<Found> {
   claim result.size <= disk.settings.block_count and are_in_order(result)
-  claim every block in result { is_on(disk, block) }
+  claim are_all_blocks(disk, result)
 
   var blocks = List<Found>()
   for slot in 0..disk.settings.block_count {
-    invariant blocks.size <= slot and every block in blocks { is_on(disk, block) }
+    invariant blocks.size <= slot and blocks.all_distinct(block => block.slot)
+    invariant every block in blocks { block.slot < slot and is_on(disk, block) }
+    invariant every at in 0..slot {
+      disk.tags()[at] == vacant or any block in blocks { block.tag == disk.tags()[at] }
+    }
 
     tag = disk.tag_at(slot)
     if tag != vacant { blocks.push(Found { tag, slot }) }
@@ -91,6 +133,9 @@ fn recover_file(disk: Disk, blocks: [Found]) -> Document? {
   proved require 0 < blocks.size <= disk.settings.block_count
   proved require every block in blocks { is_on(disk, block) }
   claim if result is some(document) { is_made_of(disk, document, blocks) }
+  claim if is_right(disk.view()) and are_whole_file(disk, blocks) {
+    result is some(document) and entry_of(disk.view(), blocks[0].tag.owner) == document.entry()
+  }
 
   owner = blocks[0].tag.owner
   for index, block in blocks {
@@ -98,6 +143,15 @@ fn recover_file(disk: Disk, blocks: [Found]) -> Document? {
   }
 
   first = disk.block(blocks[0].slot)
+  prove if is_right(disk.view()) {
+    record.stores(disk.view(), owner, entry_of(disk.view(), owner))
+      and first == record_of(disk.view(), owner)[..first.size]
+  } by {
+    record.is_stored(disk.view(), owner)
+    record.block_in_record(disk.view(), owner, 0)
+    prove first == disk.view().block_of(owner.tag(0))
+  }
+
   size = try Size.of(first.load_le64(0))
   path_size = try Size.of(first.load_le64(8))
   if file.blocks_needed(disk.settings, path_size, size) != blocks.size { return none }
@@ -111,19 +165,33 @@ fn recover_file(disk: Disk, blocks: [Found]) -> Document? {
 
 // Borrows some bytes of the record that these blocks hold.
 fn record_pieces(disk: Disk, blocks: [Found], start: Size, size: Size) -> List<[u8]> {
+  proved require 0 < blocks.size <= disk.settings.block_count and are_numbered(blocks)
   proved require start + size <= blocks.size * disk.settings.block_size
   proved require start + size <= record.capacity(disk.settings)
   proved require every block in blocks { is_on(disk, block) }
   claim joined_end_to_end(result).size == size
+  claim if disk.view().is_sound() {
+    joined_end_to_end(result) == record_of(disk.view(), blocks[0].tag.owner)[start..start + size]
+  }
 
+  spec owner = blocks[0].tag.owner
   block_size = disk.settings.block_size
   var pieces = List<[u8]>(), at = start
   while at < start + size {
     invariant start <= at <= start + size and pieces.size <= at - start
     invariant joined_end_to_end(pieces).size == at - start
+    invariant if disk.view().is_sound() {
+      joined_end_to_end(pieces) == record_of(disk.view(), owner)[start..at]
+    }
+
     decreases start + size - at
 
     prove at / block_size < blocks.size
+    proof record.block_in_record(disk.view(), owner, at / block_size)
+    prove if disk.view().is_sound() {
+      disk.block(blocks[at / block_size].slot) == disk.view().block_of(owner.tag(at / block_size))
+    }
+
     piece =
       disk.block(blocks[at / block_size].slot)[at % block_size..].first_items(start + size - at)
     pieces.push(piece)
