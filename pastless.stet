@@ -58,7 +58,6 @@ pub fn Volume.new(settings: Settings) -> Volume {
   claim every owner: Owner { result.file_of(owner) is none }
 
   disk = Disk.new(settings)
-  proof record.has_no_files(disk.view())
   Volume { disk }
 }
 

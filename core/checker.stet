@@ -45,9 +45,6 @@ pub fn open(take image: List<u8>) -> Disk fails Damage {
     if is_right(Image { settings: written, bytes: image }) {
       Settings.from_header(image) == written and image.size == written.image_size()
     }
-  } by {
-    prove Image { settings: written, bytes: image }.is_framed()
-    written.header_reads_back(image)
   }
 
   settings = Settings.from_header(image) else fail :bad_header

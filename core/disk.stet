@@ -122,7 +122,6 @@ pub fn Disk.insert(edit self, tag: Tag) -> Placement {
   // The loser of each contest goes on to the next slot, until one takes a vacant slot.
   var carried = tag, slot = tag.home(@settings.block_count), contested = List<Size>()
   loop {
-    invariant @settings == old @settings and @used == old @used
     invariant slot < slot_count and carried != vacant and @tags()[vacancy] == vacant
     invariant @view().is_framed() and @blocks() == before.blocks() and @view().used() == @used
     invariant layout.is_carrying(@tags(), slot_count, carried, slot)
@@ -155,7 +154,6 @@ pub fn Disk.insert(edit self, tag: Tag) -> Placement {
   spec chain = contested + [slot]
   prove layout.is_shifted_along(before.tags(), after, tag, chain)
   for at, from in reverse contested {
-    invariant @settings == old @settings and @used == old @used
     invariant @tags() == after and @view().is_framed() and slot == chain[at]
     invariant every other in 0..slot_count {
       chain[at + 1..].has(other) or @blocks()[other] == before.blocks()[other]
@@ -290,7 +288,6 @@ fn Disk.block_start(self, slot: Size) -> Size {
   claim result == @settings.slots_start() + slot * @settings.block_size
   claim result + @settings.block_size <= @image.size
 
-  proof mul_monotonic(slot + 1, @settings.block_count, @settings.block_size)
   @slots_start + slot * @settings.block_size
 }
 

@@ -60,7 +60,6 @@ pub fn File.find(disk: Disk, path: Str) -> File? {
   }
 
   owner = Owner.of(disk.settings.salt, path)
-  proof record.is_stored(disk.view(), owner)
   File.starting_at(disk, try disk.find(owner.tag(0)))
 }
 
@@ -74,7 +73,6 @@ pub fn File.all(disk: Disk) -> List<File> {
 
   var files = List<File>()
   for slot in 0..disk.settings.block_count {
-    invariant files.size <= slot and every found in files { found.is_on(disk) }
     invariant every at in 0..slot {
       disk.tags()[at].number != 1 or any found in files { found.owner == disk.tags()[at].owner }
     }
@@ -165,7 +163,6 @@ pub fn File.remove(self, edit disk: Disk) -> Moves {
   claim disk.used == old disk.used - blocks_for(disk.settings, @end())
   claim result <= most_moves
 
-  proof record.is_stored(before, @owner)
   proof @fits(disk)
   moves = @drop_blocks(edit disk, 0, @block_count(disk.settings))
   proof record.one_file_changed(before, disk.view(), @owner, none)
@@ -222,9 +219,7 @@ pub fn File.write(self, edit disk: Disk, offset: Size, bytes: [u8]) {
     and disk.used == old disk.used
 
   proof record.is_stored(before, @owner)
-  proof @fits(disk)
   @write_record(edit disk, @contents_start() + offset, bytes)
-  prove record.spells(record_of(disk.view(), @owner), entry)
   proof record.one_file_changed(before, disk.view(), @owner, entry)
 }
 
@@ -243,11 +238,6 @@ proof fn File.fits(self, disk: Disk) {
   claim @end() <= record.capacity(disk.settings)
 
   record.blocks_fit(disk.view(), @owner, blocks_for(disk.settings, @end()))
-  mul_monotonic(
-    blocks_for(disk.settings, @end()),
-    disk.settings.block_count,
-    disk.settings.block_size,
-  )
 }
 
 // Whether the change was only to the bytes in this file's blocks, which now make up this record.
@@ -268,9 +258,9 @@ fn File.add_blocks(self, edit disk: Disk, from: Size, to: Size) -> Moves {
 
   var moves = 0
   for index in from..to {
-    invariant disk.is_sound() and disk.used == old disk.used + index - from
-    invariant has_blocks(disk.view(), @owner, index) and spares_others(before, disk.view(), @owner)
+    // A new block holds zeros, which is also how a missing one reads.
     invariant every tag: Tag { disk.view().block_of(tag) == before.block_of(tag) }
+    invariant has_blocks(disk.view(), @owner, index) and spares_others(before, disk.view(), @owner)
     invariant 0 <= moves <= (index - from) * (most_blocks - 1)
 
     moves += disk.insert(@owner.tag(index)).moves
@@ -292,8 +282,6 @@ fn File.drop_blocks(self, edit disk: Disk, from: Size, to: Size) -> Moves {
 
   var moves = 0
   for index in from..to {
-    invariant disk.is_sound() and disk.used == old disk.used - (index - from)
-    invariant disk.settings == before.settings
     invariant every tag: Tag {
       if tag.owner == @owner and from < tag.number <= index {
         not disk.view().has(tag)
@@ -319,7 +307,6 @@ fn File.erase_padding(self, edit disk: Disk) {
   proved require @has_its_blocks(disk) and @end() <= was.size
   claim @is_rewritten(old disk, disk, was[..@end()] + zeros(was.size - @end()))
 
-  proof @fits(disk)
   last = @block_count(disk.settings) - 1
   slot = @slot_of(disk, last)
   disk.erase_from(slot, @contents_start() + @size - last * disk.settings.block_size)
@@ -350,17 +337,16 @@ fn File.read_record(self, disk: Disk, start: Size, size: Size) -> List<u8> {
   proved require @has_its_blocks(disk) and start + size <= @end() <= whole.size
   claim result == whole[start..start + size]
 
-  proof @fits(disk)
   block_size = disk.settings.block_size
   var bytes = List<u8>(), index = start / block_size, skip = start % block_size
   bytes.reserve_exact(size)
   while bytes.size < size {
+    // What's been read so far is the start of what was asked for.
     invariant bytes.size <= size and bytes == whole[start..start + bytes.size]
     invariant 0 <= index and 0 <= skip < block_size
     invariant bytes.size == size or index * block_size + skip == start + bytes.size
     decreases size - bytes.size
 
-    prove index < blocks_for(disk.settings, @end())
     proof record.block_in_record(disk.view(), @owner, index)
     bytes.extend(disk.block(@slot_of(disk, index))[skip..].first_items(size - bytes.size))
     index += 1

@@ -89,7 +89,6 @@ pub proof fn same_blocks_same_bytes(a: Image, b: Image) {
   claim a.bytes == b.bytes
 
   layout.only_one_layout(a.tags(), b.tags(), a.settings.block_count)
-  prove a.is_framed() and b.is_framed()
   prove every at in 0..a.bytes.size { a.bytes[at] == b.bytes[at] } by { same_byte(a, b, at) }
 }
 
@@ -101,18 +100,16 @@ proof fn same_byte(a: Image, b: Image, at: Int) {
 
   spec settings = a.settings
   prove a.bytes.size == settings.image_size() and b.bytes.size == a.bytes.size
-  if at < header_size {
-    prove a.span(0, header_size)[at] == b.span(0, header_size)[at]
-  } else if at < header_size + settings.block_count * tag_size {
+  if header_size <= at < header_size + settings.block_count * tag_size {
     spec slot = (at - header_size) / tag_size
     spec start = header_size + slot * tag_size
     prove a.tags()[slot] == b.tags()[slot]
     tag.one_encoding(a.span(start, tag_size), b.span(start, tag_size))
-    prove a.span(start, tag_size)[at - start] == b.span(start, tag_size)[at - start]
   } else if at >= settings.slots_start() {
     spec slot = (at - settings.slots_start()) / settings.block_size
     spec offset = (at - settings.slots_start()) % settings.block_size
-    prove slot < settings.block_count
+
+    // Both images have this byte at the same place in the same slot.
     byte_in_slot(a, slot, offset)
     byte_in_slot(b, slot, offset)
   }
@@ -126,8 +123,6 @@ pub proof fn byte_in_slot(image: Image, slot: Int, offset: Int) {
 
   spec at = settings.slots_start() + slot * settings.block_size + offset
   claim at < image.bytes.size and image.blocks()[slot][offset] == image.bytes[at]
-
-  mul_monotonic(slot + 1, settings.block_count, settings.block_size)
 }
 
 pub proof fn Image.is_empty_if_zeroed(self) {
@@ -136,7 +131,6 @@ pub proof fn Image.is_empty_if_zeroed(self) {
   claim @is_sound() and @used() == 0 and every held in @tags() { held == vacant }
 
   prove every slot in 0..@settings.block_count { @tags()[slot] == vacant }
-  prove every slot in 0..@settings.block_count { @blocks()[slot] == zeros(@settings.block_size) }
 }
 
 // Whether this is the other image, with new bytes in one slot.
@@ -162,9 +156,6 @@ pub proof fn Image.only_slot_changed(self, before: Image, slot: Int) {
 
   prove every other in 0..@settings.block_count {
     other == slot or @blocks()[other] == before.blocks()[other]
-  } by {
-    if other < slot { mul_monotonic(other + 1, slot, @settings.block_size) }
-    if slot < other { mul_monotonic(slot + 1, other, @settings.block_size) }
   }
 }
 

@@ -74,8 +74,6 @@ pub proof fn has_no_tag_twice(tags: [Tag], slot_count: BlockCount) {
   claim every i in 0..slot_count {
     every j in 0..slot_count { tags[i] == vacant or tags[i] != tags[j] or i == j }
   }
-
-  is_strict_order()
 }
 
 pub proof fn is_strict_order() {

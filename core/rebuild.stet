@@ -66,6 +66,8 @@ pub fn image_of(settings: Settings, documents: [Document]) -> List<u8> {
   spec blank = Image { settings, bytes: image }
   for done, document in documents {
     invariant placed == total_blocks(settings, documents[..done]) and 0 <= placed <= tags.size
+
+    // The documents so far are whole, and every other block is still zeros.
     invariant is_written(Image { settings, bytes: image }, blank, documents[..done])
 
     spec before = Image { settings, bytes: image }
@@ -124,10 +126,7 @@ fn blank_image(settings: Settings, tags: [Tag], slots: [Size]) -> List<u8> {
 
   var image = List.filled(settings.image_size(), u8(0))
   image[..header_size].copy_from(settings.header())
-  spec empty = Image { settings, bytes: image }
-  proof empty.is_empty_if_zeroed()
   for at, slot in slots {
-    invariant image.size == settings.image_size()
     invariant has_only_tags(Image { settings, bytes: image }, tags[..at], slots[..at])
 
     spec before = Image { settings, bytes: image }
@@ -165,7 +164,6 @@ fn write_record(edit image: [u8], settings: Settings, slots: [Size], document: D
   var written = head.size
   for done, piece in document.pieces {
     invariant written == head.size + joined_end_to_end(document.pieces[..done]).size
-    invariant written <= document.entry().end()
     invariant is_rewritten(
       before,
       Image { settings, bytes: image },
@@ -177,7 +175,6 @@ fn write_record(edit image: [u8], settings: Settings, slots: [Size], document: D
     proof size_of_joined(document.pieces[..done + 1])
     prove joined_end_to_end(document.pieces[..done + 1])
       == joined_end_to_end(document.pieces[..done]) + piece
-    prove written + piece.size <= document.entry().end()
     write_bytes(edit image, settings, slots, written, piece, proof_only((owner, count)))
     written += piece.size
   }
@@ -212,7 +209,6 @@ fn write_bytes(
   slots_start = settings.slots_start()
   var done = 0
   while done < bytes.size {
-    invariant 0 <= done <= bytes.size
     invariant is_rewritten(
       before,
       Image { settings, bytes: image },
@@ -224,7 +220,6 @@ fn write_bytes(
     spec earlier = Image { settings, bytes: image }
     (index, skip) = ((start + done) / block_size, (start + done) % block_size)
     prove index < blocks.1 and index * block_size + skip == start + done
-    proof mul_monotonic(slots[index] + 1, settings.block_count, block_size)
     count = min(bytes.size - done, block_size - skip)
     image[slots_start + slots[index] * block_size + skip..][..count].copy_from(
       bytes[done..done + count]
@@ -247,11 +242,7 @@ fn choose_slots(settings: Settings, tags: [Tag]) -> List<Size> {
   spec slot_count = settings.block_count
   var onward = List.filled_by<Size>(settings.block_count, slot => slot)
   var slots = List.filled<Size>(tags.size, 0)
-  proof layout.is_strict_order()
   ranked = tags.sorted_indexes((a, b) => a.outranks(b))
-  prove every i in 0..tags.size {
-    every j in 0..i { beats(tags[ranked[j]], tags[ranked[i]]) }
-  }
 
   // For each slot, the turn in which it was taken, or -1.
   spec var turns = range_list(0, slot_count).map(_ => -1)
@@ -261,10 +252,6 @@ fn choose_slots(settings: Settings, tags: [Tag]) -> List<Size> {
     invariant turn == slot_count or are_links(onward, turns)
     invariant every slot, taken in turns {
       taken < turn and (taken < 0 or slots[ranked[taken]] == slot)
-    }
-
-    invariant every t in 0..turn {
-      slots[ranked[t]] < slot_count and turns[slots[ranked[t]]] == t
     }
 
     invariant every t in 0..turn {
@@ -278,7 +265,6 @@ fn choose_slots(settings: Settings, tags: [Tag]) -> List<Size> {
     slot = first_vacant(edit onward, tags[index].home(settings.block_count), proof_only(turns))
     slots[index] = slot
     onward[slot] = (slot + 1) % settings.block_count
-    prove onward[slot] == layout.next_slot(slot, slot_count)
     spec turns = turns.with_item_at(slot, turn)
   }
 
@@ -300,14 +286,9 @@ fn first_vacant(edit onward: [Size], home: Size, turns: ProofOnly<List<Int>>) ->
   var slot = home
   while onward[slot] != slot {
     invariant slot < onward.size and are_links(onward, turns) and turns[vacancy] < 0
-    invariant every passed in 0..onward.size {
-      if is_between(home, passed, slot) { turns[passed] >= 0 }
-    }
 
     decreases distance(slot, vacancy, onward.size)
 
-    prove not is_between(slot, vacancy, onward[slot])
-    prove not is_between(onward[slot], vacancy, onward[onward[slot]])
     onward[slot] = onward[onward[slot]]
     slot = onward[slot]
   }

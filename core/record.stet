@@ -128,8 +128,6 @@ pub proof fn same_files_same_bytes(a: Image, b: Image) {
   prove every tag: Tag {
     a.has(tag) == b.has(tag) and a.block_of(tag) == b.block_of(tag)
   } by {
-    is_stored(a, tag.owner)
-    is_stored(b, tag.owner)
     same_file_same_block(a, b, tag, entry_of(a, tag.owner))
   }
 
@@ -142,7 +140,6 @@ proof fn same_file_same_block(a: Image, b: Image, tag: Tag, stored: Entry?) {
 
   if a.has(tag) and stored is some(entry) {
     one_spelling(record_of(a, tag.owner), record_of(b, tag.owner), entry)
-    blocks_fit(a, tag.owner, blocks_for(a.settings, entry.end()))
     block_in_record(a, tag.owner, Int(tag.number) - 1)
     block_in_record(b, tag.owner, Int(tag.number) - 1)
   }
@@ -151,9 +148,6 @@ proof fn same_file_same_block(a: Image, b: Image, tag: Tag, stored: Entry?) {
 proof fn one_spelling(a: [u8], b: [u8], entry: Entry) {
   require a.size == b.size, spells(a, entry), spells(b, entry)
   claim a == b
-
-  loads_same(a, 0, b, 0)
-  loads_same(a, 8, b, 8)
 }
 
 pub proof fn is_stored(image: Image, owner: Owner) {
@@ -161,31 +155,18 @@ pub proof fn is_stored(image: Image, owner: Owner) {
   claim stores(image, owner, entry_of(image, owner))
 }
 
-pub proof fn reads_back(image: Image, owner: Owner, stored: Entry?) {
-  require stores(image, owner, stored)
-  claim entry_of(image, owner) == stored
-}
-
-pub proof fn has_no_files(image: Image) {
-  require every tag: Tag { not image.has(tag) }
-  claim has_whole_files(image) and every owner: Owner { entry_of(image, owner) is none }
-}
-
 // A change to one owner's blocks that leaves it a whole file, or nothing, harms no other file.
 pub proof fn one_file_changed(before: Image, after: Image, owner: Owner, stored: Entry?) {
   require has_whole_files(before), spares_others(before, after, owner), stores(after, owner, stored)
   claim has_whole_files(after) and sets_only(before, after, owner, stored)
 
-  reads_back(after, owner, stored)
   prove every other: Owner {
     if other != owner {
       stores(after, other, entry_of(before, other))
         and entry_of(after, other) == entry_of(before, other)
     }
   } by {
-    is_stored(before, other)
     same_blocks_same_record(before, after, other)
-    reads_back(after, other, entry_of(before, other))
   }
 }
 
@@ -213,11 +194,6 @@ pub proof fn block_in_record(image: Image, owner: Owner, index: Int) {
   spec start = index * block_size
   claim 0 <= start and start + block_size <= capacity(image.settings)
   claim record_of(image, owner)[start..start + block_size] == image.block_of(owner.tag(index))
-
-  mul_monotonic(index + 1, image.settings.block_count, block_size)
-  prove every at in start..start + block_size {
-    at / block_size == index and at % block_size == at - start
-  }
 }
 
 // If an owner's blocks outside a range are as they were, then so is that part of its record.

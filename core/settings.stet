@@ -47,8 +47,3 @@ internal fn Settings.from_header(image: [u8]) -> Settings? {
     salt,
   }
 }
-
-internal proof fn Settings.header_reads_back(self, image: [u8]) {
-  require header_size <= image.size <= 1 << 48, image[..header_size] == @header()
-  claim Settings.from_header(image) == self
-}

@@ -73,11 +73,6 @@ pub fn Tag.store(self, edit bytes: [u8]) {
 pub proof fn one_encoding(a: [u8], b: [u8]) {
   require a.size == tag_size, b.size == tag_size, Tag.load(a) == Tag.load(b)
   claim a == b
-
-  loads_same(a, 0, b, 0)
-  loads_same(a, 8, b, 8)
-  loads_same(a, 16, b, 16)
-  loads_same(a, 24, b, 24)
 }
 
 // Of two different blocks, exactly one wins, and the same one whichever is asked.

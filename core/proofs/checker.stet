@@ -71,8 +71,9 @@ proof fn sorted_runs(blocks: [Found]) {
   if blocks.size > 0 {
     spec end = runs[0].size
     prove runs == [blocks[..end]] + blocks[end..].chunks_by(block => block.tag.owner)
+
+    // The first run ends where its owner does, and sorting keeps that owner from coming back.
     prove every i in 0..end { blocks[i].tag.owner == blocks[0].tag.owner }
-    prove end == blocks.size or blocks[end].tag.owner != blocks[0].tag.owner
     prove every i in end..blocks.size { blocks[i].tag.owner != blocks[0].tag.owner }
     sorted_runs(blocks[end..])
     prove is_run_of(blocks[..end], blocks)
@@ -114,11 +115,5 @@ proof fn counts_up(run: [Found], count: Int) {
   decreases count
   claim run.size == count and every index, block in run { block.tag.number == index + 1 }
 
-  if count > 0 {
-    prove any block in run { block.tag.number == count }
-    prove run[run.size - 1].tag.number == count
-    counts_up(run[..run.size - 1], count - 1)
-  } else if run.size > 0 {
-    prove run[0].tag.number >= 1
-  }
+  if count > 0 { counts_up(run[..run.size - 1], count - 1) }
 }

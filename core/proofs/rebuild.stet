@@ -63,18 +63,10 @@ proof fn all_written(image: Image, blank: Image, documents: [Document], tags: [T
   require every tag: Tag { blank.has(tag) == tags.has(tag) }
   claim record.has_whole_files(image) and are_files_of(image, documents)
 
-  prove every document in documents {
-    entry_of(image, document.owner(image.settings)) == document.entry()
-  } by {
-    record.reads_back(image, document.owner(image.settings), document.entry())
-  }
-
   prove every owner: Owner {
     if not any document in documents { document.owner(image.settings) == owner } {
       stores(image, owner, none) and entry_of(image, owner) is none
     }
-  } by {
-    record.reads_back(image, owner, none)
   }
 }
 
@@ -128,9 +120,6 @@ proof fn placement_is_sound(image: Image, tags: [Tag], slots: [Size]) {
   require is_placement(tags, slots, image.settings.block_count), not tags.has(vacant)
   require has_only_tags(image, tags, slots)
   claim is_blank(image, tags, slots)
-
-  prove layout.is_settled(image.tags(), image.settings.block_count)
-  prove every tag: Tag { image.block_of(tag) == zeros(image.settings.block_size) }
 }
 
 // Whether the image is sound, and the first few of these slots hold all of the owner's blocks.
@@ -199,12 +188,6 @@ proof fn turns_make_placement(
   }
 
   claim is_placement(tags, slots, slot_count)
-
-  prove every i in 0..tags.size {
-    slots[i] < slot_count and turns[slots[i]] >= 0 and ranked[turns[slots[i]]] == i
-  } by {
-    prove ranked.has(i)
-  }
 }
 
 // A vacant slot leads to itself, and a taken one to a later slot with none vacant in between.
