@@ -61,6 +61,23 @@ test "a path has only one spelling" {
   expect not volume.has(path)
 }
 
+// The claims share the code's test for a valid path, so they'd share a mistake in it too.
+test "every short path is accepted or refused as the rule says" {
+  var paths: List<Text> = [""], volume = small_volume(1)
+  for _ in 0..6 {
+    paths = paths.flat_map(path => ["a", ".", "/", "\u{0}"].map(letter => "{path}{letter}"))
+    for path in paths {
+      if ["//", "/./", "/../", "\u{0}"].any(part => "/{path}/".contains(part)) {
+        expect volume.create(path, "") fails :bad_path
+      } else {
+        volume.create(path, "")
+        expect Volume.open(volume.image()).paths() == [path]
+        volume.remove(path)
+      }
+    }
+  }
+}
+
 test "a refused call changes nothing" {
   var volume = small_volume(4)
   volume.create("a", "first")
