@@ -13,6 +13,7 @@
 5. A call that's refused changes nothing.
 6. The checker accepts an image only if it's the one that a fresh rebuild of its files gives.
 7. At moderate fullness, ordinary calls move few blocks.
+8. No call panics or runs for ever, whatever image, path or size it's given, as long as there's enough memory.
 
 ## Other rules
 - A path has no empty name, no name that's `.` or `..`, and no NUL. It has no length limit. Paths are compared by their bytes, so case and Unicode forms matter.

@@ -49,17 +49,24 @@ A path is names joined by single slashes, such as `tips/harbor`. A file call fai
 If sources can choose paths, make the salt once from random bytes. Otherwise they could pick paths that collide, and slow the volume down.
 
 ## What's proved
-- Of two blocks that want a slot, the same one always wins, and any number of rivals have one winner.
-- Two disks with the same settings and the same blocks have each block's tag in the same slot, whatever additions and removals led there from empty (proved.stet). Adding or removing a tag loses no other, and a search finds any that's there.
-- A file call that fails leaves the volume exactly as it was.
+These hold for every volume, whether it was made or opened, with any settings and after any calls. proved.stet states the main rules in terms of the public calls, and pastless.stet has each call's claims.
 
-Those cover the calls that return. That no call panics or runs for ever isn't proved.
+- **Two volumes are identical byte for byte** if they have the same settings, list the same paths and read the same contents. An image holds only its header and whole files, and every other byte is zero.
+- **A contested position always goes to the same block.** Of any two blocks the same one always wins, and a block is only ever past its home because the slots in between hold blocks that beat it.
+- **Adding and then deleting a file restores the earlier image.**
+- **A file reads back as it was written,** by any mix of the calls that change it, and a call changes no file but those that it names. `paths` lists all the files with the prefix and nothing else, in order.
+- **A file call is refused only when it has to be:** for a bad path, a file that's missing or already there, or too few free blocks. It then changes nothing.
+- **`open` accepts an image exactly when it's the one that its files should have.** So one with a leftover or a misplaced block is refused, and a saved volume always opens again. There are no checksums, so a change to a file's contents just makes it another file.
+- **No call panics or runs for ever,** whatever image, path or size it's given. That doesn't cover running out of memory, and says nothing of how long a call takes.
+
+The proofs know a file by 192 bits of its path's SHA-256 hash, and it's assumed that no two paths share those. Two that did would name one file.
 
 ## What's only tested, or checked at run time
-- **That whole images are identical byte for byte** is tested. Beyond the proof, it needs files to be cut into the right blocks, each block's bytes to follow its tag, and all padding to be zeroed. Generated histories are compared after every call with a plain model of the files and of the image, which also tests reads, and which calls are refused. A script takes 256 MiB through two histories.
-- **That an image has no past** is checked on every `open` and `check`. The checker itself is tested, on misplaced blocks, leftovers and every one-bit change of a small image. There are no checksums, so it can't notice a change to a file's contents.
-- **That few blocks move** is tested, at a half and three quarters full.
-- That no two paths share 192 bits of their SHA-256 hashes is assumed.
+- **That the image is in the format below** is tested. The proofs take the hash, each block's home and priority, and the bytes of the header and of a tag from the code, so they'd hold for other choices too. Histories are compared after every call with a plain model of the files and of the image, on blocks of 32 bytes to 64 KiB. A script takes 256 MiB through two histories.
+- **Which paths are valid** is tested, since the proofs take that rule from the code too.
+- **Which `Problem` or `Damage` a refusal gives,** and the number in it, is tested. So is that `paths` lists no file twice.
+- **That few blocks move** is tested, at a half and three quarters full, and so are the counts of moves that calls return.
+- **That `check` notices damage in memory** is tested. It runs the same checker as `open`, but no call can damage a volume, so all that's proved of `check` itself is that it passes.
 
 ## Speed
 bench/main.stet measured these on a volume of 1 GiB, in blocks of 4 KiB, with files of one block.
