@@ -71,8 +71,7 @@ pub fn Volume.open(take image: List<u8>) -> Volume fails Damage {
 // Rebuilds the volume's files in a fresh image, and fails unless that's the same byte for byte.
 // There are no checksums, so a changed byte in a file's contents just makes it another file.
 pub fn Volume.check(self) fails Damage {
-  // No call can damage a volume, so only a fault outside the program could make this fail.
-  claim succeeds
+  claim succeeds == checker.is_right(@disk.view())
 
   checker.compare_with_rebuild(@disk)
 }

@@ -43,3 +43,10 @@ pub fn save_and_open(volume: Volume) -> Volume fails Damage {
 
   Volume.open(volume.image())
 }
+
+// No call can damage a volume, so only a fault outside the program could make its check fail.
+pub fn check_any(volume: Volume) fails Damage {
+  claim succeeds
+
+  volume.check()
+}
