@@ -104,6 +104,15 @@ test "part of a deleted file is found" {
   expect Volume.open(image) fails :broken_file(_)
 }
 
+test "a block that's left over from a longer file is the one that's blamed" {
+  var image = plain.image_of(settings, Map.of_pairs([("a", tips()["a"])]))
+  slots = slots_where(image, true).sorted_by(slot => image.load_le64(tag_start(slot) + 24))
+
+  // The file now ends with its second block, but the third is still there.
+  image.store_le64(slot_start(slots[0]), 2 * 32 - 17)
+  expect Volume.open(image) fails :broken_file(found) and found == slots[2]
+}
+
 test "a file with a path that no call accepts is refused" {
   image = plain.image_of(settings, Map.of_pairs([(each("", "../a", "a//b"), List<u8>())]))
   expect Volume.open(image) fails :broken_file(_)
