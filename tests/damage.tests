@@ -1,5 +1,6 @@
 // Gives the checker images that have a past, or that no volume could have made.
 import pastless { Settings, Volume }
+import sha256
 import ./plain { Files }
 
 // With these settings, slot n's tag is the image's block n + 1, and the slot itself is block n + 9.
@@ -111,6 +112,39 @@ test "a block that's left over from a longer file is the one that's blamed" {
   // The file now ends with its second block, but the third is still there.
   image.store_le64(slot_start(slots[0]), 2 * 32 - 17)
   expect Volume.open(image) fails :broken_file(found) and found == slots[2]
+}
+
+type Choice = Int where 0 <= it < 4
+type BlockNumber = Int where 0 <= it <= 5
+
+// A block in one of the sample's vacant slots, with the same owner as one of its used slots.
+data Stray { vacant: Choice, used: Choice, number: BlockNumber, byte: u8 }
+
+test "whatever blocks are added to whole files, one of the added ones is blamed" (
+  salt: [u8; 16],
+  first: Stray,
+  others: List<Stray>,
+) {
+  var image = plain.image_of(Settings { ..settings, salt }, tips())
+  (used, vacant) = (slots_where(image, true), slots_where(image, false))
+  strays = others + [first]
+  for stray in strays {
+    slot = vacant[stray.vacant]
+    image.copy_items(tag_start(used[stray.used]), tag_start(slot), 24)
+    image.store_le64(tag_start(slot) + 24, u64(stray.number))
+    image[slot_start(slot)..][..32].fill(stray.byte)
+  }
+
+  expect Volume.open(image) fails :broken_file(found)
+    and strays.any(stray => vacant[stray.vacant] == found)
+}
+
+test "when a file loses a block, one of its others is blamed" (salt: [u8; 16]) {
+  var image = plain.image_of(Settings { ..settings, salt }, tips())
+  owner = sha256.sha256(concat([salt, "a"]))
+  var owned = slots_where(image, true).filter(slot => image[tag_start(slot)..][..24] == owner[..24])
+  erase_slot(edit image, owned.remove(each(0..3)))
+  expect Volume.open(image) fails :broken_file(found) and owned.has(found)
 }
 
 test "a file with a path that no call accepts is refused" {
