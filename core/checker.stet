@@ -88,7 +88,7 @@ fn recover(disk: Disk) -> List<Document> fails Damage {
       run_is_whole_file(disk, blocks, owned)
     }
 
-    document = recover_file(disk, owned) else fail Damage.broken_file(owned[0].slot)
+    document = recover_file(disk, owned) else fail Damage.broken_file(stray_slot(disk, owned))
     documents.push(document)
   }
 
@@ -158,6 +158,24 @@ fn recover_file(disk: Disk, blocks: [Found]) -> Document? {
   path = try concat(record_pieces(disk, blocks, path_start, path_size)).into_text()
   if not file.is_path(path) or Owner.of(disk.settings.salt, path) != owner { return none }
   Document { path, pieces: record_pieces(disk, blocks, path_start + path_size, size) }
+}
+
+// Takes the blocks that `recover_file` refused. They may be a whole file and some leftovers, so
+// this returns the slot of one that such a file wouldn't need.
+fn stray_slot(disk: Disk, blocks: [Found]) -> Size {
+  proved require blocks.size > 0
+
+  if blocks[0].tag.number == 0 { return blocks[0].slot }
+  for at in 1..blocks.size {
+    (one, other) = (blocks[at - 1], blocks[at])
+
+    // Of two copies, the file has the one that a read would reach.
+    if one.tag == other.tag {
+      return if disk.find(one.tag) == one.slot { other.slot } else { one.slot }
+    }
+  }
+
+  blocks[blocks.size - 1].slot
 }
 
 // Borrows some bytes of the record that these blocks hold.

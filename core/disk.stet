@@ -40,7 +40,8 @@ pub fn Disk.new(settings: Settings) -> Disk {
   Disk { settings, image, used: 0, slots_start: settings.slots_start() }
 }
 
-// Takes an image as it is. It isn't safe to search or change until the checker has passed it.
+// Takes an image as it is. Until the checker has passed it, a search may miss a block, and it isn't
+// safe to change.
 pub fn Disk.unchecked(settings: Settings, take image: List<u8>) -> Disk {
   require image.size == settings.image_size()
   claim result.settings == settings and result.image == old image
