@@ -20,6 +20,17 @@ test "a path can be longer than a block" {
   expect volume.read(path) == "hello".bytes
 }
 
+test "paths that differ at all name different files, however long they are" {
+  stem = "x".repeat(each(0, 300, 70_000))
+  paths = ["e", "E", "e ", " e", "e.", "é", "e\u{301}"].map(ending => "{stem}{ending}")
+  var volume = Volume.new(Settings { block_count: 200 })
+  for at, path in paths { volume.write(path, letters(at)) }
+
+  reopened = Volume.open(volume.image())
+  expect reopened.paths() == paths.sorted()
+  for at, path in paths { expect reopened.read(path) == letters(at) }
+}
+
 test "the order of arrival leaves no mark" {
   paths = ["tips/harbor", "tips/mayor", "tips/school"]
   var sorted = small_volume(9), shuffled = small_volume(9)

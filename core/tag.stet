@@ -13,8 +13,15 @@ pub data Tag { owner: Owner, number: u64 }
 pub const vacant = Tag { owner: Owner { first: 0, second: 0, third: 0 }, number: 0 }
 
 pub fn Owner.of(salt: [u8; 16], path: Str) -> Owner {
+  // Every other claim knows a file by its owner, so none would notice if this left out part of the
+  // path, and let one file overwrite another.
+  claim result == Owner.load(sha256.sha256_of(salt[..] + path.bytes))
+
   var hash = sha256.Sha256.new()
+  spec empty = hash
   hash.add(salt)
+  proof hash.add_appends_input(empty, [], salt)
+  proof hash.digest_after_matches_spec(salt, path)
   Owner.load(hash.digest_with(path))
 }
 
