@@ -68,25 +68,52 @@ test "a path has only one spelling" {
   path = each("", "/", "/a", "a/", "a//b", ".", "./a", "a/../b", "..", "a\u{0}b")
   var volume = small_volume(4)
   expect volume.create(path, "x") fails :bad_path
+  expect volume.write(path, "x") fails :bad_path
   expect volume.read(path) fails :bad_path
   expect not volume.has(path)
 }
 
 // The claims share the code's test for a valid path, so they'd share a mistake in it too.
+fn expect_rule_for_paths(edit volume: Volume, path: Str) {
+  if ["//", "/./", "/../", "\u{0}"].any(part => "/{path}/".contains(part)) {
+    expect volume.create(path, "") fails :bad_path
+  } else {
+    volume.create(path, "")
+    expect Volume.open(volume.image()).paths() == [path]
+    volume.remove(path)
+  }
+}
+
 test "every short path is accepted or refused as the rule says" {
   var paths: List<Text> = [""], volume = small_volume(1)
   for _ in 0..6 {
     paths = paths.flat_map(path => ["a", ".", "/", "\u{0}"].map(letter => "{path}{letter}"))
-    for path in paths {
-      if ["//", "/./", "/../", "\u{0}"].any(part => "/{path}/".contains(part)) {
-        expect volume.create(path, "") fails :bad_path
-      } else {
-        volume.create(path, "")
-        expect Volume.open(volume.image()).paths() == [path]
-        volume.remove(path)
-      }
-    }
+    for path in paths { expect_rule_for_paths(edit volume, path) }
   }
+}
+
+test "so is a path with any ASCII character in it" {
+  var volume = small_volume(1)
+  letter = Char(u8(each(0..128)))
+  for path in ["{letter}", "a{letter}b"] { expect_rule_for_paths(edit volume, path) }
+}
+
+test "so is any other text" (path: Text) {
+  var volume = small_volume(path.size + 1)
+  expect_rule_for_paths(edit volume, path)
+}
+
+test "every call tells a bad path from a missing file" {
+  (path, expected) = each(("a/", Problem.bad_path), ("b", Problem.missing))
+  var volume = volume_with("a", "first")
+  expect volume.read(path) fails problem and problem == expected
+  expect volume.read_at(path, 0, 0) fails problem and problem == expected
+  expect volume.size(path) fails problem and problem == expected
+  expect volume.append(path, "") fails problem and problem == expected
+  expect volume.write_at(path, 0, "") fails problem and problem == expected
+  expect volume.resize(path, 1000) fails problem and problem == expected
+  expect volume.rename(path, "a") fails problem and problem == expected
+  expect volume.remove(path) fails problem and problem == expected
 }
 
 test "a refused call changes nothing" {
