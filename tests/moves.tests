@@ -1,6 +1,9 @@
 // Counts how many blocks ordinary calls move.
 import pastless { Settings, Volume }
 
+// These contents take ten blocks, with a short path.
+const ten_blocks = [u8('x'); 9 * 32]
+
 // Each file takes one block.
 fn filled_volume(block_count: Int, percent: Int) -> Volume {
   var volume = Volume.new(Settings { block_count, block_size: 32 })
@@ -81,6 +84,15 @@ test "a call that adds or drops several blocks counts the moves for them all" {
   expect reported >= count_moved(before, positions(volume)) > 1
 }
 
+test "adding or removing a larger file counts every block that ends up elsewhere" {
+  var volume = filled_volume(64, 80)
+  without = positions(volume)
+  to_add = volume.create("new", ten_blocks)
+  moved = count_moved(without, positions(volume))
+  expect to_add >= moved > 10
+  expect volume.remove("new") >= moved
+}
+
 // With a share f of the slots in use, the expected number is 1 / (1 - f) + ln(1 - f) / f. That's
 // 0.61 at a half and 2.15 at three quarters, and the limits leave about a quarter more for chance.
 test "at moderate fullness a block moves few others, in a small volume or a large one" {
@@ -96,6 +108,18 @@ test "at moderate fullness a block moves few others, in a small volume or a larg
   expect to_remove == to_add
 }
 
+test "that also holds for each block of a larger file" {
+  (percent, limit_per_1000) = each((50, 750), (75, 2750))
+  var volume = filled_volume(30_000, percent), to_add = 0, to_remove = 0
+  for n in 0..100 {
+    to_add += volume.create("new/{n}", ten_blocks)
+    to_remove += volume.remove("new/{n}")
+  }
+
+  expect 0 < to_add < limit_per_1000
+  expect 0 < to_remove < limit_per_1000
+}
+
 test "changing bytes in place moves nothing, even in a full volume" {
   var volume = filled_volume(64, 100)
   expect volume.write("old/7", "other") == 0
@@ -103,8 +127,17 @@ test "changing bytes in place moves nothing, even in a full volume" {
   expect volume.append("old/7", "s") == 0
 }
 
+test "replacing a larger file moves nothing if it needs as many blocks as before" {
+  var volume = filled_volume(64, 80)
+  expect volume.create("new", ten_blocks) > 0
+  expect volume.write("new", ten_blocks[1..]) == 0
+}
+
 test "a rename counts its own file's blocks" {
   var volume = filled_volume(30_000, 0)
   volume.create("a", "x".repeat(100))
   expect volume.rename("a", "b") == 4
+
+  // Those are the blocks that it writes, and a longer path needs more.
+  expect volume.rename("b", "c".repeat(40)) == 5
 }
