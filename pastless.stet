@@ -99,7 +99,7 @@ pub fn Volume.size(self, path: Str) -> Size fails Problem {
 // Returns the paths that start with the prefix, such as "tips/", sorted by their bytes. It reads
 // every slot's tag and every file's path.
 pub fn Volume.paths(self, prefix: Str = "") -> List<Text> {
-  claim result.is_sorted()
+  claim result.is_sorted() and result.all_distinct(path => path)
   claim every path in result { path.starts_with(prefix) and @is_file(path) }
   claim every path in result { @file_at(path) is some(entry) and entry.path == path.bytes }
   claim every owner: Owner {

@@ -5,6 +5,7 @@
 // There's no directory or free list, since either would have an order.
 import ./disk { Disk }
 import ./image { Image, zeros }
+import ./layout
 import ./record { Entry, blocks_for, entry_of, has_blocks, record_of, sets_only, spares_others }
 import ./settings { Settings }
 import ./tag { Owner, Tag }
@@ -67,12 +68,16 @@ pub fn File.find(disk: Disk, path: Str) -> File? {
 pub fn File.all(disk: Disk) -> List<File> {
   proved require is_intact(disk)
   claim every found in result { found.is_on(disk) }
+  claim result.all_distinct(found => found.owner)
   claim every owner: Owner {
     entry_of(disk.view(), owner) is none or any found in result { found.owner == owner }
   }
 
+  proof layout.has_no_tag_twice(disk.tags(), disk.settings.block_count)
   var files = List<File>()
   for slot in 0..disk.settings.block_count {
+    invariant files.all_distinct(found => found.owner)
+    invariant every found in files { disk.tags()[..slot].has(found.owner.tag(0)) }
     invariant every at in 0..slot {
       disk.tags()[at].number != 1 or any found in files { found.owner == disk.tags()[at].owner }
     }
