@@ -76,7 +76,7 @@ pub fn File.all(disk: Disk) -> List<File> {
   proof layout.has_no_tag_twice(disk.tags(), disk.settings.block_count)
   var files = List<File>()
   for slot in 0..disk.settings.block_count {
-    invariant files.all_distinct(found => found.owner)
+    // The files so far are just those whose first blocks have been passed.
     invariant every found in files { disk.tags()[..slot].has(found.owner.tag(0)) }
     invariant every at in 0..slot {
       disk.tags()[at].number != 1 or any found in files { found.owner == disk.tags()[at].owner }

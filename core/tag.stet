@@ -18,9 +18,7 @@ pub fn Owner.of(salt: [u8; 16], path: Str) -> Owner {
   claim result == Owner.load(sha256.sha256_of(salt[..] + path.bytes))
 
   var hash = sha256.Sha256.new()
-  spec empty = hash
   hash.add(salt)
-  proof hash.add_appends_input(empty, [], salt)
   proof hash.digest_after_matches_spec(salt, path)
   Owner.load(hash.digest_with(path))
 }
