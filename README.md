@@ -44,9 +44,9 @@ A path is names joined by single slashes, such as `tips/harbor`. A file call fai
 ## What it doesn't hide
 - **The files that are there.** Nothing is encrypted. A date or a serial number in a path gives the order away, and so does appending tips to one file.
 - **The difference between two images.** Whoever has yesterday's and today's can see what changed.
-- **What's under the image.** The host's file system, SSD, backups, swap and freed memory keep their own pasts.
+- **What's under the image.** The host's file system, SSD, backups, swap and freed memory keep their own pasts. `rename`, `check` and `open` free copies of contents, so put `must wipe memory` at the top of your main file to have those zeroed.
 
-If sources can choose paths, make the salt once from random bytes. Otherwise they could pick paths that collide, and slow the volume down.
+If sources can choose paths, make the salt once from random bytes, with `var salt = [u8(0); 16]` and `salt[..].copy_from(Random.bytes(16))`. Otherwise they could pick paths that collide, and make each call move thousands of blocks. So could anyone who has seen the image, since it holds the salt.
 
 ## What's proved
 These hold for every volume, whether it was made or opened, with any settings and after any calls. proved.stet states the main rules in terms of the public calls, and pastless.stet has each call's claims.
@@ -54,19 +54,19 @@ These hold for every volume, whether it was made or opened, with any settings an
 - **Two volumes are identical byte for byte** if they have the same settings, list the same paths and read the same contents. An image holds only its header and whole files, and every other byte is zero.
 - **A contested position always goes to the same block.** Of any two blocks the same one always wins, and a block is only ever past its home because the slots in between hold blocks that beat it.
 - **Adding and then deleting a file restores the earlier image.**
-- **A file reads back as it was written,** by any mix of the calls that change it, and a call changes no file but those that it names. `paths` lists all the files with the prefix and nothing else, in order.
+- **A file reads back as it was written,** by any mix of the calls that change it, and a call changes no file but those that it names. `paths` lists all the files with the prefix and nothing else, in order and each once.
 - **A file call is refused only when it has to be:** for a bad path, a file that's missing or already there, or too few free blocks. It then changes nothing.
 - **`open` accepts an image exactly when it's the one that its files should have.** So one with a leftover or a misplaced block is refused, and a saved volume always opens again. There are no checksums, so a change to a file's contents just makes it another file.
-- **No call panics or runs for ever,** whatever image, path or size it's given. That doesn't cover running out of memory, and says nothing of how long a call takes.
+- **No call panics or runs for ever,** whatever image, path or `Size` it's given. That doesn't cover running out of memory, and says nothing of how long a call takes. A `Size` is from 0 to 2^56, and any other number panics in your own code, as does a setting that's out of range. So check one from outside with `Size.of`, `BlockCount.of` or `BlockSize.of`.
 
-The proofs know a file by 192 bits of its path's SHA-256 hash, and it's assumed that no two paths share those. Two that did would name one file.
+It's proved that a file is known by 192 bits of the SHA-256 hash of the salt and its whole path, and it's assumed that no two paths share those. Two that did would name one file.
 
 ## What's only tested, or checked at run time
-- **That the image is in the format below** is tested. The proofs take the hash, each block's home and priority, and the bytes of the header and of a tag from the code, so they'd hold for other choices too. Histories are compared after every call with a plain model of the files and of the image, on blocks of 32 bytes to 64 KiB. A script takes 256 MiB through two histories.
+- **That the image is in the format below** is tested. The proofs take which bits of the hash are kept, each block's home and priority, and the bytes of the header and of a tag from the code, so they'd hold for other choices too. Histories are compared after every call with a plain model of the files and of the image, on blocks of 32 bytes to 64 KiB. A script takes 256 MiB through two histories.
 - **Which paths are valid** is tested, since the proofs take that rule from the code too.
-- **Which `Problem` or `Damage` a refusal gives,** and the number in it, is tested. So is that `paths` lists no file twice.
+- **Which `Problem` or `Damage` a refusal gives,** and the number in it, is tested.
 - **That few blocks move** is tested, at a half and three quarters full, and so are the counts of moves that calls return.
-- **That `check` notices damage in memory** is tested. It runs the same checker as `open`, but no call can damage a volume, so all that's proved of `check` itself is that it passes.
+- **That `check` notices damage to the image in memory** is tested. It runs the same checker as `open`, but no call can damage a volume, so all that's proved of `check` itself is that it passes.
 
 ## Speed
 bench/main.stet measured these on a volume of 1 GiB, in blocks of 4 KiB, with files of one block.
@@ -77,7 +77,9 @@ bench/main.stet measured these on a volume of 1 GiB, in blocks of 4 KiB, with fi
 | 75% | 2.2 | 5 µs | 2 µs |
 | 90% | 7.8 | 9 µs | 2 µs |
 
-Every block can be used, but the last few percent are slow: one file that takes them all is written in 2.5 s. A check takes 1 to 2 s, and memory for a second image.
+Every block can be used, but the last few percent are slow: one file that takes them all is written in 2.5 s. That grows faster than the number of blocks, to 25 s for 2 million. A check takes 1 to 2 s, and memory for a second image and some 200 bytes a block.
+
+Those times are for paths that nobody chose to collide. An image with 131,072 that do still opens in 0.2 s, but takes 17 s to list.
 
 ## The image
 Numbers are little-endian, and every byte that isn't described here is zero.

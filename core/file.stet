@@ -31,7 +31,8 @@ pub fn blocks_needed(settings: Settings, path_size: Size, size: Int) -> Int {
 }
 
 // Whether a path is names joined by single slashes. No file can then be spelled in two ways, and a
-// program that exports a volume can't be led outside its folder by "..".
+// program that exports a volume can't be led outside its folder by "..", where only "/" separates
+// names.
 pub fn is_path(path: Str) -> Bool {
   not path.has(0) and path.split('/').all(name => name != "" and name != "." and name != "..")
 }
