@@ -1,11 +1,7 @@
 # Notes
 
 ## Open questions about the spec
-- **Are there folders?** The spec speaks only of paths and contents. Here a folder is just the start of some paths, and takes no room, so an empty folder can't betray a deleted file. One result is that `a` and `a/b` can both be files.
-- **What's "few blocks at moderate fullness"?** It's taken to mean that, up to half full, adding or dropping a block moves fewer than 0.75 others on average, and at three quarters full fewer than 2.75, whatever the volume's size. That's an average over paths and salts, so one small volume can be above it. A rename has to rewrite its whole file, since positions come from the name.
-- **Must few blocks move when paths are chosen to collide?** It's taken that they needn't. The salt defaults to zeros, and whoever knows it can make each call move thousands of blocks in a half-empty volume. Requiring a salt would stop sources who haven't seen the image, and break callers that give none. Refusing a crowded layout would stop anyone, and refuse some files while there's room.
-- **Do paths have to be safe to export on Windows?** Only `/` separates names, so `..\a` and `C:\a` are valid names, and a program that exports them has to check. Refusing them would stop any image that has one from opening.
-- **Does the volume have to be on a real device?** The spec calls it simulated, so it's an image in memory, which the caller saves and loads.
+- **Should recovery accept an image that was cut short, if the update holds every page that's missing?** It's taken that it shouldn't. Saving in place never changes an image's size, so a crash can't cause that, and an image of any other size is refused.
 
 ## Rules that must always hold
 1. Two volumes with the same settings, paths and contents are identical byte for byte, whatever their histories.
@@ -15,9 +11,16 @@
 5. A call that's refused changes nothing.
 6. The checker accepts an image only if it's the one that a fresh rebuild of its files gives.
 7. At moderate fullness, ordinary calls move few blocks.
-8. No call panics or runs for ever, whatever image, path or `Size` it's given, as long as there's enough memory.
+8. No call panics or runs for ever, whatever image, update bytes, path or `Size` it's given, as long as there's enough memory.
+9. Writing each update in turn over the stored image makes it the volume's image at that update, byte for byte.
+10. An update, and its bytes, depend only on the new image and on which pages differ. They show nothing of the order of the calls, and hold nothing of deleted contents, not even a hash.
+11. However much of an update was written before a crash, in whatever order, recovery gives exactly the volume that it was taken from. It never gives any other.
+12. An update's cost follows the pages that calls have touched since the last, and not the volume's size. The volume keeps no second image, and no copy of deleted contents.
 
 ## Other rules
+- A folder is only the start of some paths, so `a` and `a/b` can both be files.
+- "Few blocks" means that, up to half full, adding or dropping a block moves fewer than 0.75 others on average, and at three quarters full fewer than 2.75, whatever the volume's size. That's an average over paths and salts, and paths that were chosen to collide may be slow.
+- Only `/` separates names, so `..\a` and `C:\a` are valid ones, and a program that exports them on Windows has to check.
 - A path has no empty name, no name that's `.` or `..`, and no NUL. It has no length limit. Paths are compared by their bytes, so case and Unicode forms matter.
 - Every file takes at least one block, and its path and 16 more bytes count toward its size. So a rename to a longer path can fail on a full volume.
 - Replacing or renaming a file needs room only for the result, and not for a second copy.
@@ -28,3 +31,6 @@
 - No failure holds a path or contents, so logging one can't name a source.
 - `open` refuses an image that fails the check, and doesn't repair it.
 - `:broken_file` names a leftover block, and not the whole file beside it. Of two copies of a block, it names one that a read wouldn't reach.
+- An empty update still names its image, so recovering with it refuses any other.
+- Update bytes are refused, even with a right checksum, unless their pages are whole, inside the image and in rising order.
+- `recover` runs the checker too, and reports an image that fails it as `WrongImage`, with no `Damage`.
