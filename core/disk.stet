@@ -8,13 +8,17 @@ import ./image { Image, zeros }
 import ./layout { beats, distance, home_of, is_between }
 import ./settings { Settings, header_size, tag_size }
 import ./tag { Tag, vacant }
+import ./touched { Touched }
+import ./tree { Tree }
 
-// The image is all the state there is, since the other fields can be worked out from it.
+// Apart from which pages have been touched, the image is all the state there is, since the other
+// fields can be worked out from it.
 pub type Disk {
   pub readonly settings: Settings,
   pub readonly image: List<u8>,
   pub readonly used: Size,
   slots_start: Size,
+  touched: Touched,
 }
   claim @image.size == @settings.image_size() and @slots_start == @settings.slots_start()
   claim @used <= @settings.block_count
@@ -37,7 +41,8 @@ pub fn Disk.new(settings: Settings) -> Disk {
   var image = List.filled(settings.image_size(), u8(0))
   image[..header_size].copy_from(settings.header())
   proof Image { settings, bytes: image }.is_empty_if_zeroed()
-  Disk { settings, image, used: 0, slots_start: settings.slots_start() }
+  touched = Touched.new(Tree { page_count: settings.page_count() })
+  Disk { settings, image, used: 0, slots_start: settings.slots_start(), touched }
 }
 
 // Takes an image as it is. Until the checker has passed it, a search may miss a block, and it isn't
@@ -47,7 +52,8 @@ pub fn Disk.unchecked(settings: Settings, take image: List<u8>) -> Disk {
   claim result.settings == settings and result.image == old image
   claim result.used == result.view().used()
 
-  var disk = Disk { settings, image, used: 0, slots_start: settings.slots_start() }
+  touched = Touched.new(Tree { page_count: settings.page_count() })
+  var disk = Disk { settings, image, used: 0, slots_start: settings.slots_start(), touched }
   for slot in 0..settings.block_count {
     invariant disk.used == disk.tags()[..slot].count(held => held != vacant)
 
@@ -248,6 +254,7 @@ pub fn Disk.write(edit self, slot: Size, offset: Size, bytes: [u8]) {
     .is_with_block((old self).view(), slot, was[..offset] + bytes + was[offset + bytes.size..])
 
   start = @block_start(slot) + offset
+  @touch(@block_start(slot))
   @image[start..start + bytes.size].copy_from(bytes)
   proof @view().only_slot_changed((old self).view(), slot)
 }
@@ -260,8 +267,20 @@ pub fn Disk.erase_from(edit self, slot: Size, offset: Size) {
   claim @view().is_with_block((old self).view(), slot, was[..offset] + zeros(was.size - offset))
 
   start = @block_start(slot)
+  @touch(start)
   @image[start + offset..start + @settings.block_size].fill(0)
   proof @view().only_slot_changed((old self).view(), slot)
+}
+
+// Returns the pages that have been written to since the last call, and the nodes above them,
+// highest number first.
+pub fn Disk.take_touched(edit self) -> List<Size> { @touched.take_nodes() }
+
+// Marks the page that holds this byte of the image.
+fn Disk.touch(edit self, offset: Size) {
+  proved require offset < @image.size
+
+  @touched.add(offset / @settings.block_size)
 }
 
 fn Disk.set_tag(edit self, slot: Size, tag: Tag) {
@@ -271,7 +290,10 @@ fn Disk.set_tag(edit self, slot: Size, tag: Tag) {
   claim @blocks() == (old self).blocks()
   claim if (old self).view().is_framed() { @view().is_framed() }
 
+  // A tag can lie on two pages, unless the block size is a multiple of its own.
   start = header_size + slot * tag_size
+  @touch(start)
+  @touch(start + tag_size - 1)
   tag.store(edit @image[start..start + tag_size])
 }
 
@@ -280,6 +302,7 @@ fn Disk.copy_block(edit self, from: Size, to: Size) {
   claim @settings == old @settings and @used == old @used
   claim @view().is_with_block((old self).view(), to, (old self).blocks()[from])
 
+  @touch(@block_start(to))
   @image.copy_items(@block_start(from), @block_start(to), @settings.block_size)
   proof @view().only_slot_changed((old self).view(), to)
 }

@@ -103,3 +103,14 @@ test "a disk can be filled to its last slot, and emptied in another order" {
 
   expect disk.image == small_disk(100).image
 }
+
+test "a change touches its slot's page, and each page that its tag lies on" {
+  // Slot 0's tag is bytes 32 to 64, and its block is the third page.
+  var disk = Disk.new(Settings { block_count: 2, block_size: 48 })
+  disk.add(rivals(1, 0, 2)[0])
+  expect disk.take_touched() == [4, 2, 1, 0]
+  disk.write(0, 5, "x")
+  expect disk.take_touched() == [4, 2]
+  disk.add(rivals(1, 1, 2)[0])
+  expect disk.take_touched() == [4, 3, 1]
+}

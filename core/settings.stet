@@ -12,6 +12,9 @@ const magic = "PASTLES1"
 pub type BlockSize = Int where 32 <= it <= 1 << 16
 pub type BlockCount = Int where 1 <= it <= 1 << 31
 
+// The tags can take as many pages as the slots do, and the header one more.
+internal type PageCount = Int where 2 <= it <= (1 << 32) + 1
+
 pub data Settings {
   block_count: BlockCount,
   block_size: BlockSize = 4096,
@@ -25,6 +28,13 @@ pub fn Settings.image_size(self) -> Size { @slots_start() + @block_count * @bloc
 
 internal fn Settings.slots_start(self) -> Size {
   (header_size + @block_count * tag_size).round_up(@block_size)
+}
+
+// The whole image, header and tags included, is this many pages of the block size.
+internal fn Settings.page_count(self) -> PageCount {
+  claim result * @block_size == @image_size()
+
+  (header_size + @block_count * tag_size).ceil_div(@block_size) + @block_count
 }
 
 internal fn Settings.header(self) -> List<u8> {
