@@ -41,7 +41,7 @@ pub fn Disk.new(settings: Settings) -> Disk {
   var image = List.filled(settings.image_size(), u8(0))
   image[..header_size].copy_from(settings.header())
   proof Image { settings, bytes: image }.is_empty_if_zeroed()
-  touched = Touched.new(Tree { page_count: settings.page_count() })
+  touched = Touched.new(Tree.of(settings))
   Disk { settings, image, used: 0, slots_start: settings.slots_start(), touched }
 }
 
@@ -52,7 +52,7 @@ pub fn Disk.unchecked(settings: Settings, take image: List<u8>) -> Disk {
   claim result.settings == settings and result.image == old image
   claim result.used == result.view().used()
 
-  touched = Touched.new(Tree { page_count: settings.page_count() })
+  touched = Touched.new(Tree.of(settings))
   var disk = Disk { settings, image, used: 0, slots_start: settings.slots_start(), touched }
   for slot in 0..settings.block_count {
     invariant disk.used == disk.tags()[..slot].count(held => held != vacant)

@@ -37,6 +37,12 @@ internal fn Settings.page_count(self) -> PageCount {
   (header_size + @block_count * tag_size).ceil_div(@block_size) + @block_count
 }
 
+internal fn Settings.page(self, image: [u8], index: Size) -> [u8] {
+  proved require image.size == @image_size() and index < @page_count()
+
+  image[index * @block_size..][..@block_size]
+}
+
 internal fn Settings.header(self) -> List<u8> {
   var header = copy magic.bytes
   header.put_le32(u32(@block_size))

@@ -3,11 +3,13 @@
 //
 // Nodes are numbered from 0, pages first. Each later node is the parent of the first 16 that don't
 // have one yet, and the last, which is the root, of those that are left.
-import ./settings { PageCount }
+import ./settings { PageCount, Settings }
 
 const fan_out = 16
 
 pub data Tree { page_count: PageCount }
+
+pub fn Tree.of(settings: Settings) -> Tree { Tree { page_count: settings.page_count() } }
 
 pub fn Tree.size(self) -> Size { @page_count + (@page_count - 1).ceil_div(fan_out - 1) }
 
