@@ -14,9 +14,11 @@ must be proved
 import ./core/checker
 import ./core/disk { Disk }
 import ./core/file { File }
+import ./core/hashes { Hashes }
 import ./core/record { Entry, entry_of, overwritten, resized }
 import ./core/settings
 import ./core/tag { Owner }
+import ./core/update
 
 pub type BlockSize = settings.BlockSize
 
@@ -25,6 +27,8 @@ pub type BlockCount = settings.BlockCount
 pub type Settings = settings.Settings
 pub type Damage = checker.Damage
 pub type Moves = file.Moves
+pub type Update = update.Update
+pub type Page = update.Page
 
 // No problem holds a path, so that logging one can't record who wrote, and when.
 pub type Problem =
@@ -44,7 +48,8 @@ Problem is Shown {
   }
 }
 
-pub type Volume { disk: Disk }
+// The hashes are of the image as it was at the last update.
+pub type Volume { disk: Disk, hashes: Hashes }
   // Its image is the header and whole files in the one allowed layout, and every other byte is
   // zero.
   claim file.is_intact(@disk)
@@ -57,15 +62,14 @@ pub fn Volume.new(settings: Settings) -> Volume {
   claim result.settings() == settings and result.free_blocks() == settings.block_count
   claim every owner: Owner { result.file_of(owner) is none }
 
-  disk = Disk.new(settings)
-  Volume { disk }
+  Volume.on(Disk.new(settings))
 }
 
 // Returns the volume that has this image, if the image passes `check`.
 pub fn Volume.open(take image: List<u8>) -> Volume fails Damage {
   claim if succeeds { result.image() == old image }
 
-  Volume { disk: checker.open(image) }
+  Volume.on(checker.open(image))
 }
 
 // Rebuilds the volume's files in a fresh image, and fails unless that's the same byte for byte.
@@ -80,6 +84,14 @@ pub fn Volume.settings(self) -> Settings { @disk.settings }
 
 // The bytes to store or to hand over. They aren't encrypted.
 pub fn Volume.image(self) -> [u8] { @disk.image }
+
+// Returns the pages of the image that differ from when the last update was taken, or else from when
+// the volume was made or opened.
+pub fn Volume.take_update(edit self) -> Update {
+  touched = @disk.take_touched()
+  changed = @hashes.refresh(@disk.image, touched)
+  update.of_pages(@disk.image, @hashes, changed)
+}
 
 pub fn Volume.free_blocks(self) -> Size { @disk.free() }
 
@@ -226,6 +238,11 @@ pub fn Volume.remove(edit self, path: Str) -> ignorable Moves fails Problem {
   claim if succeeds { @is_changed_from(old self, path, none) }
 
   @existing(path).remove(edit @disk)
+}
+
+fn Volume.on(take disk: Disk) -> Volume {
+  hashes = Hashes.of(disk.settings, disk.image)
+  Volume { disk, hashes }
 }
 
 fn Volume.lookup(self, path: Str) -> File? fails Problem {

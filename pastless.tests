@@ -201,7 +201,7 @@ test "a check finds damage that was done after the volume was opened" {
   at = settings.image_size() - each(0..4) * settings.block_size - 1
   var image = copy healthy.image()
   image[at] = 1
-  damaged = Volume { disk: Disk.unchecked(settings, image) }
+  damaged = Volume { ..healthy, disk: Disk.unchecked(settings, image) }
   expect damaged.check() fails :differs(found) and found == at
 }
 

@@ -80,8 +80,16 @@ fn files_after(settings: Settings, take files: Files, call: Call, step: Int, uni
   files
 }
 
+fn save_in_place(edit volume: Volume, edit stored: [u8]) {
+  update = volume.take_update()
+  expect update.pages() == plain.changed_pages(volume.settings(), stored, volume.image())
+  plain.write_pages(edit stored, update.pages())
+  expect stored == volume.image()
+}
+
 fn expect_agreement(settings: Settings, calls: [Call], unit: Size = 1) {
   var volume = Volume.new(settings), files = Files()
+  var stored = plain.image_of(settings, files), rng = random.new(calls.size)
   for step, call in calls {
     var expected: Problem? = none, actual: Problem? = none
     { files = files_after(settings, files, call, step, unit) } catch problem { expected = problem }
@@ -91,8 +99,14 @@ fn expect_agreement(settings: Settings, calls: [Call], unit: Size = 1) {
     expect volume.image() == plain.image_of(settings, files)
     expect volume.check() succeeds
 
+    if rng.below(2) == 0 { save_in_place(edit volume, edit stored) }
+
     // Now and then, the history goes on from a saved image.
-    if step % 5 == 4 { volume = Volume.open(volume.image()) }
+    if step % 5 == 4 {
+      stored = copy volume.image()
+      volume = Volume.open(stored)
+    }
+
     expect volume.free_blocks() == settings.block_count - plain.blocks_used(settings, files)
     expect volume.paths() == files.keys().sorted()
     for path, contents in files {

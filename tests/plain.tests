@@ -1,6 +1,6 @@
 // The plain version: the image that some files must have, worked out slowly from the format's
 // description. It calls none of the package's code, and must stay that way.
-import pastless { Settings }
+import pastless { Page, Settings }
 import sha256
 import splitmix
 
@@ -29,6 +29,22 @@ pub fn image_of(settings: Settings, files: Files) -> List<u8> {
   }
 
   image
+}
+
+pub fn changed_pages(settings: Settings, before: [u8], after: [u8]) -> List<Page> {
+  var pages = List<Page>()
+  for offset in 0..after.size by settings.block_size {
+    bytes = after[offset..offset + settings.block_size]
+    if not before[offset..].starts_with(bytes) { pages.push(Page { offset, bytes }) }
+  }
+
+  pages
+}
+
+pub fn write_pages(edit image: [u8], pages: [Page]) {
+  for page in pages {
+    for at, byte in page.bytes { image[page.offset + at] = byte }
+  }
 }
 
 fn all_blocks(settings: Settings, files: Files) -> List<Block> {
