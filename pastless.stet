@@ -29,6 +29,7 @@ pub type Damage = checker.Damage
 pub type Moves = file.Moves
 pub type Update = update.Update
 pub type Page = update.Page
+pub type DamagedUpdate = update.DamagedUpdate
 
 // No problem holds a path, so that logging one can't record who wrote, and when.
 pub type Problem =

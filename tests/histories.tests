@@ -1,5 +1,5 @@
 // Runs histories of calls on a volume and on a plain Map, and compares them after every call.
-import pastless { Problem, Settings, Volume }
+import pastless { Problem, Settings, Update, Volume }
 import random
 import ./plain { Files }
 
@@ -83,6 +83,8 @@ fn files_after(settings: Settings, take files: Files, call: Call, step: Int, uni
 fn save_in_place(edit volume: Volume, edit stored: [u8]) {
   update = volume.take_update()
   expect update.pages() == plain.changed_pages(volume.settings(), stored, volume.image())
+  expect update.to_bytes() == plain.update_bytes(volume.settings(), volume.image(), update.pages())
+  expect Update.from_bytes(update.to_bytes()) == update
   plain.write_pages(edit stored, update.pages())
   expect stored == volume.image()
 }

@@ -1,5 +1,6 @@
-// The plain version: the image that some files must have, worked out slowly from the format's
-// description. It calls none of the package's code, and must stay that way.
+// The plain version: the image that some files must have, and the update between two images, worked
+// out slowly from the formats' descriptions. It calls none of the package's code, and must stay
+// that way.
 import pastless { Page, Settings }
 import sha256
 import splitmix
@@ -45,6 +46,30 @@ pub fn write_pages(edit image: [u8], pages: [Page]) {
   for page in pages {
     for at, byte in page.bytes { image[page.offset + at] = byte }
   }
+}
+
+// It writes any pages that it's given, so a test can forge an update with it.
+pub fn update_bytes(settings: Settings, image: [u8], pages: [Page]) -> List<u8> {
+  var bytes = concat(["PASTUPD1", image[..32], hash_of_image(settings, image)])
+  bytes.put_le64(u64(pages.size))
+  for page in pages {
+    bytes.extend(concat([u64(page.offset).le_bytes(), page.bytes]))
+  }
+
+  with_checksum(bytes)
+}
+
+pub fn with_checksum(bytes: [u8]) -> List<u8> { concat([bytes, sha256.sha256(bytes)]) }
+
+fn hash_of_image(settings: Settings, image: [u8]) -> List<u8> {
+  var queue = List<u8>()
+  for page in image.chunks(settings.block_size) { queue.extend(sha256.sha256(page)) }
+  while queue.size > 32 {
+    taken = min(16 * 32, queue.size)
+    queue = concat([queue[taken..], sha256.sha256(queue[..taken])])
+  }
+
+  queue
 }
 
 fn all_blocks(settings: Settings, files: Files) -> List<Block> {

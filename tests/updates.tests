@@ -1,5 +1,5 @@
-// Taking updates, on a volume of 13 pages: five of header and tags, and then its eight slots.
-import pastless { Settings, Update, Volume }
+// Taking and keeping updates. The volume has five pages of header and tags, and then eight slots.
+import pastless { DamagedUpdate, Page, Settings, Update, Volume }
 import ./plain
 
 pub fn new_volume() -> Volume { Volume.new(Settings { block_count: 8, block_size: 64 }) }
@@ -63,4 +63,87 @@ test "an opened volume's first update has what changed since it was opened" {
   opened.create("c", "three")
   take_pages(edit opened, [64, 384])
   take_pages(edit first, [192, 704])
+}
+
+test "an update's bytes show nothing of the order of the calls" {
+  var direct = new_volume(), winding = new_volume()
+  direct.create("a", "one")
+  direct.create("h", "two")
+  winding.create("h", "two")
+  winding.create("b", "gone")
+  winding.create("a", "one")
+  winding.remove("b")
+  expect direct.take_update().to_bytes() == winding.take_update().to_bytes()
+}
+
+fn removal_of(contents: [u8]) -> Update {
+  var volume = new_volume()
+  volume.create("a", contents)
+  take_pages(edit volume, [192, 704])
+  volume.remove("a")
+  update = take_pages(edit volume, [192, 704])
+  for page in update.pages() { expect page.bytes.all(byte => byte == 0) }
+  update
+}
+
+test "an update's bytes hold nothing of what was deleted" {
+  expect removal_of("one").to_bytes() == removal_of("a longer secret").to_bytes()
+}
+
+// Returns the updates that add "a" and then "c", and the image with both.
+pub fn add_a_then_c() -> (Update, Update, List<u8>) {
+  var volume = new_volume()
+  volume.create("a", "one")
+  first = take_pages(edit volume, [192, 704])
+  volume.create("c", "three")
+  second = take_pages(edit volume, [64, 384])
+  (first, second, volume.image())
+}
+
+test "bytes read back, unless they're cut short, lengthened, damaged or wiped" {
+  update = if each(true, false) { add_a_then_c().1 } else { new_volume().take_update() }
+  bytes = update.to_bytes()
+  expect Update.from_bytes(bytes).pages() == update.pages()
+  for size in 0..bytes.size {
+    expect Update.from_bytes(bytes[..size]) fails DamagedUpdate {}
+  }
+
+  expect Update.from_bytes(bytes + [0]) fails DamagedUpdate {}
+  expect Update.from_bytes(bytes + bytes) fails DamagedUpdate {}
+  expect Update.from_bytes(List.filled(bytes.size, u8(0))) fails DamagedUpdate {}
+  for bit in 0..bytes.size * 8 {
+    var damaged = copy bytes
+    damaged[bit / 8] ^= u8(1 << (bit % 8))
+    expect Update.from_bytes(damaged) fails DamagedUpdate {}
+  }
+}
+
+test "a right checksum doesn't excuse pages that are misplaced, repeated or out of order" {
+  volume = new_volume()
+  (first, second) = each((0, 768), (0, 832), (0, 769), (1, 768), (64, 64), (128, 64), (0, 1 << 56))
+  pages = [first, second].map(offset => Page { offset, bytes: List.filled(64, u8(1)) })
+  bytes = plain.update_bytes(volume.settings(), volume.image(), pages)
+  if (first, second) == (0, 768) {
+    expect Update.from_bytes(bytes).pages() == pages
+  } else {
+    expect Update.from_bytes(bytes) fails DamagedUpdate {}
+  }
+}
+
+test "nor does it excuse a wrong magic, setting, count, offset or length" {
+  bytes = add_a_then_c().1.to_bytes()
+  body = bytes[..bytes.size - 32]
+  for at in [0, 8, 16, 72, 80] {
+    for number in [1, 3, 1 << 55, u64.max_value()] {
+      var forged = copy body
+      forged.store_le64(at, number)
+      expect Update.from_bytes(plain.with_checksum(forged)) fails DamagedUpdate {}
+    }
+  }
+
+  for size in 0..=bytes.size {
+    if size != body.size {
+      expect Update.from_bytes(plain.with_checksum(bytes[..size])) fails DamagedUpdate {}
+    }
+  }
 }
