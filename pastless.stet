@@ -30,6 +30,7 @@ pub type Moves = file.Moves
 pub type Update = update.Update
 pub type Page = update.Page
 pub type DamagedUpdate = update.DamagedUpdate
+pub type WrongImage = update.WrongImage
 
 // No problem holds a path, so that logging one can't record who wrote, and when.
 pub type Problem =
@@ -73,6 +74,18 @@ pub fn Volume.open(take image: List<u8>) -> Volume fails Damage {
   Volume.on(checker.open(image))
 }
 
+// Returns the volume that an update was taken from, given an image that differs from that volume's
+// only in the update's pages. The caller still has to write those pages to its stored image, since
+// no later update has them.
+pub fn Volume.recover(take image: List<u8>, latest: Update) -> Volume fails WrongImage {
+  hashes = update.apply(latest, edit image) else fail WrongImage {}
+
+  // Only a forged update can get this far and be refused.
+  disk = checker.open(image) catch _ { fail WrongImage {} }
+  if disk.settings != hashes.settings { fail WrongImage {} }
+  Volume { disk, hashes }
+}
+
 // Rebuilds the volume's files in a fresh image, and fails unless that's the same byte for byte.
 // There are no checksums, so a changed byte in a file's contents just makes it another file.
 pub fn Volume.check(self) fails Damage {
@@ -87,7 +100,7 @@ pub fn Volume.settings(self) -> Settings { @disk.settings }
 pub fn Volume.image(self) -> [u8] { @disk.image }
 
 // Returns the pages of the image that differ from when the last update was taken, or else from when
-// the volume was made or opened.
+// the volume was made, opened or recovered.
 pub fn Volume.take_update(edit self) -> Update {
   touched = @disk.take_touched()
   changed = @hashes.refresh(@disk.image, touched)

@@ -28,6 +28,15 @@ DamagedUpdate is Shown {
   fn text(self) -> Text { "the bytes aren't a whole, undamaged update" }
 }
 
+// The update is whole, but doesn't go with the image.
+pub data WrongImage {}
+
+WrongImage is Shown {
+  fn text(self) -> Text {
+    "the update doesn't turn this image into the one it was taken from"
+  }
+}
+
 // Copies the pages with these indexes from an image that has these hashes.
 pub fn of_pages(image: [u8], hashes: Hashes, indexes: [Size]) -> Update {
   settings = hashes.settings
@@ -36,6 +45,18 @@ pub fn of_pages(image: [u8], hashes: Hashes, indexes: [Size]) -> Update {
   })
 
   Update { settings, root: hashes.root(), changed }
+}
+
+// Puts an update's pages into an image. If that gives the image that it was taken from, this
+// returns its hashes.
+pub fn apply(update: Update, edit image: [u8]) -> Hashes? {
+  if image.size != update.settings.image_size() { return none }
+  for page in update.changed {
+    image[page.offset..page.offset + page.bytes.size].copy_from(page.bytes)
+  }
+
+  hashes = Hashes.of(update.settings, image)
+  if hashes.root() == update.root { hashes } else { none }
 }
 
 // The pages to write over the stored image, by rising offset. There may be none.

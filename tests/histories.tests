@@ -80,13 +80,30 @@ fn files_after(settings: Settings, take files: Files, call: Call, step: Int, uni
   files
 }
 
-fn save_in_place(edit volume: Volume, edit stored: [u8]) {
+fn save_in_place(edit volume: Volume, edit stored: [u8], edit rng: random.Rng) {
   update = volume.take_update()
   expect update.pages() == plain.changed_pages(volume.settings(), stored, volume.image())
   expect update.to_bytes() == plain.update_bytes(volume.settings(), volume.image(), update.pages())
   expect Update.from_bytes(update.to_bytes()) == update
+
+  // A crash leaves each page as it was, written, torn or full of garbage.
+  var crashed = copy stored
+  for page in update.pages() {
+    edit place = crashed[page.offset..][..page.bytes.size]
+    tear = rng.below(page.bytes.size)
+    match rng.below(4) {
+      0 => {}
+      1 => place.copy_from(page.bytes)
+      2 => place[..tear].copy_from(page.bytes[..tear])
+      else => place.fill(u8(rng.below(256)))
+    }
+  }
+
+  recovered = Volume.recover(crashed, update)
+  expect recovered.image() == volume.image()
   plain.write_pages(edit stored, update.pages())
   expect stored == volume.image()
+  if rng.below(4) == 0 { volume = recovered }
 }
 
 fn expect_agreement(settings: Settings, calls: [Call], unit: Size = 1) {
@@ -101,7 +118,7 @@ fn expect_agreement(settings: Settings, calls: [Call], unit: Size = 1) {
     expect volume.image() == plain.image_of(settings, files)
     expect volume.check() succeeds
 
-    if rng.below(2) == 0 { save_in_place(edit volume, edit stored) }
+    if rng.below(2) == 0 { save_in_place(edit volume, edit stored, edit rng) }
 
     // Now and then, the history goes on from a saved image.
     if step % 5 == 4 {

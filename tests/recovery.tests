@@ -1,0 +1,115 @@
+// Finishing a save that was interrupted, and refusing an image that the update doesn't belong to.
+import pastless { DamagedUpdate, Settings, Update, Volume, WrongImage }
+import ./plain
+import ./updates { add_a_then_c, new_volume, take_pages }
+
+test "recovery gives the update's volume, whatever its pages held" {
+  var volume = new_volume()
+  volume.create("a", "one")
+  take_pages(edit volume, [192, 704])
+  var stored = copy volume.image()
+  volume.create("h", "two")
+  update = take_pages(edit volume, [192, 256, 704, 768])
+
+  // The first 16 are the subsets of pages that were written, and the last is garbage in all four.
+  subset = each(0..=16)
+  for at, page in update.pages() {
+    if subset == 16 { stored[page.offset..][..64].fill(255) }
+    if ((subset >> at) & 1) == 1 { plain.write_pages(edit stored, [page]) }
+  }
+
+  var recovered = Volume.recover(stored, update)
+  expect recovered.image() == volume.image()
+  expect recovered.read("a") == "one".bytes and recovered.read("h") == "two".bytes
+  expect recovered.check() succeeds
+  take_pages(edit recovered, [])
+  recovered.remove("h")
+  take_pages(edit recovered, [192, 256, 704, 768])
+}
+
+test "an image that missed an update is refused, though the result would pass the checker" {
+  (_, second, _) = add_a_then_c()
+  var stored = copy new_volume().image()
+  expect Volume.recover(stored, second) fails WrongImage {}
+  plain.write_pages(edit stored, second.pages())
+  expect Volume.open(stored).paths() == ["c"]
+}
+
+test "so is one that has changed since, or has another size" {
+  (first, second, both) = add_a_then_c()
+  expect Volume.recover(both, second).image() == both
+  expect Volume.recover(both, first) fails WrongImage {}
+  expect Volume.recover(both.replace("one", "One"), second) fails WrongImage {}
+  expect Volume.recover(both + [0], second) fails WrongImage {}
+  for size in 0..both.size {
+    expect Volume.recover(both[..size], second) fails WrongImage {}
+  }
+}
+
+test "a changed byte is mended if it's on one of the update's pages, and otherwise refused" {
+  var volume = Volume.new(Settings { block_count: 12, block_size: each(32, 47, 64) })
+  volume.create("a", "one")
+  _ = volume.take_update()
+  if each(true, false) { volume.create("c", "three".repeat(40)) }
+  update = volume.take_update()
+  for at in 0..volume.image().size {
+    var stored = copy volume.image()
+    stored[at] ^= 1
+    if update.pages().any(page => page.offset <= at < page.offset + page.bytes.size) {
+      expect Volume.recover(stored, update).image() == volume.image()
+    } else {
+      expect Volume.recover(stored, update) fails WrongImage {}
+    }
+  }
+}
+
+test "a crash can destroy the header, if it shares a page with a tag" {
+  settings = Settings { block_count: 4, salt: [7; 16] }
+  var volume = Volume.new(settings)
+  var stored = copy volume.image()
+  volume.create("a", "one")
+  stored[..4096].fill(u8(each(0, 255)))
+  recovered = Volume.recover(stored, volume.take_update())
+  expect recovered.settings() == settings and recovered.image() == volume.image()
+}
+
+test "a forged update can't bring in an image that fails the checker" {
+  volume = new_volume()
+  var marked = copy volume.image()
+  marked[each(0, 8, 12, 40, 300, 831)] = 1
+  pages = plain.changed_pages(volume.settings(), volume.image(), marked)
+  var body = plain.update_bytes(volume.settings(), marked, pages)
+  body.truncate(body.size - 32)
+  body[8..40].copy_from(volume.image()[..32])
+  forged = Update.from_bytes(plain.with_checksum(body))
+  expect Volume.recover(volume.image(), forged) fails WrongImage {}
+}
+
+test "nor can it cut an image into pages of another size" {
+  volume = new_volume()
+  other = Volume.new(Settings { block_count: 1, block_size: 416 })
+  expect other.image().size == volume.image().size
+  var body = plain.update_bytes(other.settings(), volume.image(), [])
+  body.truncate(body.size - 32)
+  body[8..40].copy_from(other.image()[..32])
+  forged = Update.from_bytes(plain.with_checksum(body))
+  expect Volume.recover(volume.image(), forged) fails WrongImage {}
+}
+
+test "bytes that were edited and given a new checksum give no other volume" (
+  edits: List<(u8, u8)>,
+) {
+  (_, second, both) = add_a_then_c()
+  var body = second.to_bytes()
+  body.truncate(body.size - 32)
+  for (at, byte) in edits { body[Int(at) % body.size] = byte }
+  forged = Update.from_bytes(plain.with_checksum(body)) catch _ { return }
+  expect forged.to_bytes() == plain.with_checksum(body)
+  recovered = Volume.recover(both, forged) catch _ { return }
+  expect recovered.image() == both
+}
+
+test "the two refusals say which they are" {
+  expect "{DamagedUpdate {}}" == "the bytes aren't a whole, undamaged update"
+  expect "{WrongImage {}}" == "the update doesn't turn this image into the one it was taken from"
+}
