@@ -1,0 +1,50 @@
+// Runs the example on a simulated machine.
+import server/scenarios { check_all_or_nothing, check_concurrent, read_file_bytes, run_command }
+
+fn with_desk(scene: fn()) { scenarios.run(main, autostart: false, scene) }
+
+test "a deleted tip is in none of the files, and the image is as it was before" with scenarios {
+  with_desk(() => {
+    expect run_command("a one").stdout == "a: one\n"
+    before = read_file_bytes("desk/image")
+    expect run_command("b secret").stdout == "a: one\nb: secret\n"
+    expect run_command("b").stdout == "a: one\n"
+    expect read_file_bytes("desk/image") == before
+    expect read_file_bytes("desk/draft") is none and read_file_bytes("desk/update")?.size == 0
+  })
+}
+
+test "whatever fails, and wherever, a change is made whole or not at all" with scenarios {
+  command = each("c three", "a One", "b")
+  with_desk(() => {
+    for earlier in ["a one", "b {"two".repeat(2000)}"] {
+      expect run_command(earlier).exit_code == 0
+    }
+
+    check_all_or_nothing(command, reads: [""])
+  })
+}
+
+test "so is the first, which stores the whole image" with scenarios {
+  with_desk(() => check_all_or_nothing("a one", reads: [""]))
+}
+
+test "after a crash, the next start leaves no update behind, and later saves work" with scenarios {
+  with_desk(() => {
+    expect run_command("a one").exit_code == 0
+    before = read_file_bytes("desk/image")
+    _ = simulate(() => run_command("b secret"))
+
+    expect run_command("").exit_code == 0
+    for name in ["desk/draft", "desk/update"] { expect read_file_bytes(name)?.size == 0 }
+    for later in ["c three", "b", "c"] { expect run_command(later).exit_code == 0 }
+    expect read_file_bytes("desk/image") == before
+  })
+}
+
+test "two runs at once act as if one came after the other" with scenarios {
+  with_desk(() => {
+    expect run_command("a one").exit_code == 0
+    check_concurrent("b two", each("c three", "a"))
+  })
+}
