@@ -24,7 +24,7 @@ fn numbers_given() -> List<Int>? {
   numbers
 }
 
-fn timed(work: fn() fails pastless.Problem | pastless.Damage) -> Duration {
+fn timed(work: fn() fails pastless.Problem | pastless.Damage | pastless.WrongImage) -> Duration {
   start = Clock.monotonic()
   work()
   Clock.monotonic() - start
@@ -72,6 +72,36 @@ fn measure_many_files(settings: Settings) {
   Console.print("check: {timed(() => volume.check())}")
 }
 
+// Saves one tip at a time in a half-full volume.
+fn measure_updates(settings: Settings) {
+  making = timed(() => _ = Volume.new(settings))
+  var volume = Volume.new(settings)
+  tip = List.filled(settings.block_size / 2 - 16, u8('x'))
+  while volume.free_blocks() > settings.block_count / 2 {
+    volume.create("{volume.free_blocks()}", tip)
+  }
+
+  saving_all = timed(() => _ = volume.take_update().to_bytes())
+  var saving = 0s, bytes = 0
+  for n in 0..trials {
+    saving += timed(() => {
+      volume.create("new/{n}", tip)
+      bytes += volume.take_update().to_bytes().size
+    })
+
+    volume.remove("new/{n}")
+    _ = volume.take_update()
+  }
+
+  update = volume.take_update()
+  opening = timed(() => _ = Volume.open(volume.image()))
+  recovering = timed(() => _ = Volume.recover(volume.image(), update))
+  Console.print("add a tip and make its update: {micros_each(saving)} us, {bytes / trials} bytes")
+  Console.print(
+    "make {making}, update of every tip {saving_all}, open {opening}, recover {recovering}"
+  )
+}
+
 // The worst case is a file that takes the last free block.
 fn measure_one_file(settings: Settings, percent: Int) {
   var volume = Volume.new(settings)
@@ -95,6 +125,7 @@ fn main() -> u8 {
 
   Console.print("{settings.block_count} blocks of {settings.block_size} bytes")
   measure_many_files(settings)
+  measure_updates(settings)
   for percent in [50, 100] { measure_one_file(settings, percent) }
   0
 }

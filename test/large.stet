@@ -1,5 +1,6 @@
-// Takes a volume of 256 MiB through two different histories, and compares the images.
-import pastless { Settings, Volume }
+// Takes a volume of 256 MiB through two different histories, and compares the images. One is saved
+// in place as it goes.
+import pastless { Settings, Update, Volume }
 import random
 
 const settings = Settings { block_count: 1 << 16 }
@@ -17,8 +18,13 @@ fn direct_history() -> Volume {
   volume
 }
 
+fn save(edit volume: Volume, edit stored: [u8]) {
+  for page in volume.take_update().pages() { stored[page.offset..][..4096].copy_from(page.bytes) }
+}
+
 fn winding_history() -> Volume {
   var volume = Volume.new(settings), rng = random.new(1)
+  var stored = copy volume.image()
   var numbers = List.filled_by(file_count, number => number)
   rng.shuffle(edit numbers)
   for number in numbers {
@@ -28,13 +34,20 @@ fn winding_history() -> Volume {
     volume.resize("draft", cut)
     volume.append("draft", contents[cut..])
     volume.rename("draft", "tips/{number}")
+    save(edit volume, edit stored)
   }
 
   // This takes the last free block.
   volume.create("filler", List.filled(volume.free_blocks() * 4096 - 22, u8('#')))
   if volume.free_blocks() != 0 { panic("the volume should be full") }
   volume.check()
+  save(edit volume, edit stored)
+  if stored != volume.image() { panic("the updates missed a change") }
+
+  // The last save is interrupted before it has written a page.
   volume.remove("filler")
+  recovered = Volume.recover(stored, Update.from_bytes(volume.take_update().to_bytes()))
+  if recovered.image() != volume.image() { panic("recovery gave another image") }
   volume
 }
 
