@@ -15,6 +15,7 @@ import ./core/checker
 import ./core/disk { Disk }
 import ./core/file { File }
 import ./core/hashes { Hashes }
+import ./core/image { Image }
 import ./core/record { Entry, entry_of, overwritten, resized }
 import ./core/settings
 import ./core/tag { Owner }
@@ -50,7 +51,6 @@ Problem is Shown {
   }
 }
 
-// The hashes are of the image as it was at the last update.
 pub type Volume { disk: Disk, hashes: Hashes }
   // Its image is the header and whole files in the one allowed layout, and every other byte is
   // zero.
@@ -59,17 +59,24 @@ pub type Volume { disk: Disk, hashes: Hashes }
     if fails { identical(self, old self) }
   }
 
+  // The hashes are of the image as it was at the last update.
+  claim @hashes.view() == Image { settings: @disk.settings, bytes: @disk.taken }
+  claim every pub method except [take_update] { @last_image() == (old self).last_image() }
+
 // Returns an empty volume. Its whole image is allocated now.
 pub fn Volume.new(settings: Settings) -> Volume {
   claim result.settings() == settings and result.free_blocks() == settings.block_count
   claim every owner: Owner { result.file_of(owner) is none }
+  claim result.last_image() == result.image()
 
   Volume.on(Disk.new(settings))
 }
 
 // Returns the volume that has this image, if the image passes `check`.
 pub fn Volume.open(take image: List<u8>) -> Volume fails Damage {
-  claim if succeeds { result.image() == old image }
+  claim if succeeds {
+    result.image() == old image and result.last_image() == old image
+  }
 
   Volume.on(checker.open(image))
 }
@@ -255,6 +262,9 @@ pub fn Volume.remove(edit self, path: Str) -> ignorable Moves fails Problem {
 }
 
 fn Volume.on(take disk: Disk) -> Volume {
+  proved require file.is_intact(disk) and disk.taken == disk.image
+  claim identical(result.disk, old disk)
+
   hashes = Hashes.of(disk.settings, disk.image)
   Volume { disk, hashes }
 }
@@ -297,6 +307,9 @@ fn Volume.need_room(self, more_blocks: Int) fails Problem {
 
 // The claims above are written in these terms, which are never compiled. A file is known by its
 // owner, which is the hash of its path.
+
+// The image when the last update was taken, or else when the volume was made, opened or recovered.
+internal spec fn Volume.last_image(self) -> [u8] { @disk.taken }
 
 internal spec fn Volume.owner_of(self, path: Str) -> Owner { Owner.of(@disk.settings.salt, path) }
 

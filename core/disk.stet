@@ -6,7 +6,7 @@
 // 2007).
 import ./image { Image, zeros }
 import ./layout { beats, distance, home_of, is_between }
-import ./settings { Settings, header_size, tag_size }
+import ./settings { BlockSize, Settings, header_size, tag_size }
 import ./tag { Tag, vacant }
 import ./touched { Touched }
 import ./tree { Tree }
@@ -19,9 +19,26 @@ pub type Disk {
   pub readonly used: Size,
   slots_start: Size,
   touched: Touched,
+
+  // The image as it was when the touched pages were last taken.
+  pub readonly taken: ProofOnly<List<u8>>,
 }
   claim @image.size == @settings.image_size() and @slots_start == @settings.slots_start()
   claim @used <= @settings.block_count
+  claim @touched.tree == Tree.of(@settings)
+  claim has_every_change(@touched, @settings.block_size, @taken, @image)
+
+spec fn has_every_change(
+  touched: Touched,
+  page_size: BlockSize,
+  before: [u8],
+  after: [u8],
+) -> Bool {
+  opaque
+
+  before.size == after.size
+    and every at in 0..after.size { after[at] == before[at] or touched.has(at / page_size) }
+}
 
 pub spec fn Disk.view(self) -> Image { Image { settings: @settings, bytes: @image } }
 
@@ -36,13 +53,21 @@ pub data Placement { slot: Size, moves: Size }
 
 pub fn Disk.new(settings: Settings) -> Disk {
   claim result.settings == settings and result.used == 0 and result.is_sound()
+  claim result.taken == result.image
   claim every tag: Tag { not result.view().has(tag) }
 
   var image = List.filled(settings.image_size(), u8(0))
   image[..header_size].copy_from(settings.header())
   proof Image { settings, bytes: image }.is_empty_if_zeroed()
   touched = Touched.new(Tree.of(settings))
-  Disk { settings, image, used: 0, slots_start: settings.slots_start(), touched }
+  Disk {
+    settings,
+    image,
+    used: 0,
+    slots_start: settings.slots_start(),
+    touched,
+    taken: proof_only(image),
+  }
 }
 
 // Takes an image as it is. Until the checker has passed it, a search may miss a block, and it isn't
@@ -50,10 +75,18 @@ pub fn Disk.new(settings: Settings) -> Disk {
 pub fn Disk.unchecked(settings: Settings, take image: List<u8>) -> Disk {
   require image.size == settings.image_size()
   claim result.settings == settings and result.image == old image
-  claim result.used == result.view().used()
+  claim result.used == result.view().used() and result.taken == result.image
 
   touched = Touched.new(Tree.of(settings))
-  var disk = Disk { settings, image, used: 0, slots_start: settings.slots_start(), touched }
+  var disk = Disk {
+    settings,
+    image,
+    used: 0,
+    slots_start: settings.slots_start(),
+    touched,
+    taken: proof_only(image),
+  }
+
   for slot in 0..settings.block_count {
     invariant disk.used == disk.tags()[..slot].count(held => held != vacant)
 
@@ -254,7 +287,7 @@ pub fn Disk.write(edit self, slot: Size, offset: Size, bytes: [u8]) {
     .is_with_block((old self).view(), slot, was[..offset] + bytes + was[offset + bytes.size..])
 
   start = @block_start(slot) + offset
-  @touch(@block_start(slot))
+  @touch(@block_start(slot), @settings.block_size)
   @image[start..start + bytes.size].copy_from(bytes)
   proof @view().only_slot_changed((old self).view(), slot)
 }
@@ -267,20 +300,42 @@ pub fn Disk.erase_from(edit self, slot: Size, offset: Size) {
   claim @view().is_with_block((old self).view(), slot, was[..offset] + zeros(was.size - offset))
 
   start = @block_start(slot)
-  @touch(start)
+  @touch(start, @settings.block_size)
   @image[start + offset..start + @settings.block_size].fill(0)
   proof @view().only_slot_changed((old self).view(), slot)
 }
 
 // Returns the pages that have been written to since the last call, and the nodes above them,
 // highest number first.
-pub fn Disk.take_touched(edit self) -> List<Size> { @touched.take_nodes() }
+pub fn Disk.take_touched(edit self) -> List<Size> {
+  spec before = Image { settings: old @settings, bytes: old @taken }
+  claim @settings == old @settings and @image == old @image and @used == old @used
+  claim @taken == @image and Tree.of(@settings).are_branches(result)
+  claim every page in 0..@settings.page_count() {
+    result.has(page) or @view().page(page) == before.page(page)
+  }
 
-// Marks the page that holds this byte of the image.
-fn Disk.touch(edit self, offset: Size) {
-  proved require offset < @image.size
+  prove every page in 0..@settings.page_count() {
+    if not @touched.has(page) { @view().page(page) == before.page(page) }
+  } by {
+    @view().same_page(before, page)
+  }
 
-  @touched.add(offset / @settings.block_size)
+  nodes = @touched.take_nodes()
+  @taken = proof_only(@image)
+  nodes
+}
+
+// Marks the pages of some bytes that are about to be written. A tag can lie on two.
+fn Disk.touch(edit self, start: Size, size: Size) {
+  proved require 0 < size <= @settings.block_size and start + size <= @image.size
+  claim never panics
+  claim terminates
+  claim @settings == old @settings and @image == old @image and @used == old @used
+  claim every at in start..start + size { @touched.has(at / @settings.block_size) }
+
+  @touched.add(start / @settings.block_size)
+  @touched.add((start + size - 1) / @settings.block_size)
 }
 
 fn Disk.set_tag(edit self, slot: Size, tag: Tag) {
@@ -290,10 +345,8 @@ fn Disk.set_tag(edit self, slot: Size, tag: Tag) {
   claim @blocks() == (old self).blocks()
   claim if (old self).view().is_framed() { @view().is_framed() }
 
-  // A tag can lie on two pages, unless the block size is a multiple of its own.
   start = header_size + slot * tag_size
-  @touch(start)
-  @touch(start + tag_size - 1)
+  @touch(start, tag_size)
   tag.store(edit @image[start..start + tag_size])
 }
 
@@ -302,7 +355,7 @@ fn Disk.copy_block(edit self, from: Size, to: Size) {
   claim @settings == old @settings and @used == old @used
   claim @view().is_with_block((old self).view(), to, (old self).blocks()[from])
 
-  @touch(@block_start(to))
+  @touch(@block_start(to), @settings.block_size)
   @image.copy_items(@block_start(from), @block_start(to), @settings.block_size)
   proof @view().only_slot_changed((old self).view(), to)
 }

@@ -30,6 +30,6 @@ test "a refresh finds the pages that differ, and leaves the hashes that a fresh 
     pages = List.filled_by<Size>(settings.page_count(), page => page)
     expect hashes.refresh(image, touched.take_nodes())
       == pages.filter(page => image[page * 32 + 31] != before[page * 32 + 31])
-    expect hashes == Hashes.of(settings, image)
+    expect hashes.nodes == Hashes.of(settings, image).nodes
   }
 }

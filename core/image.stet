@@ -28,6 +28,15 @@ pub spec fn Image.blocks(self) -> [[u8]] {
   })
 }
 
+// The whole image, cut into pages.
+pub spec fn Image.page(self, index: Int) -> [u8] {
+  opaque
+
+  claim result.size == @settings.block_size
+
+  @span(index * @settings.block_size, @settings.block_size)
+}
+
 pub spec fn Image.span(self, start: Int, size: Size) -> [u8] {
   claim result.size == size
 
@@ -202,4 +211,13 @@ pub proof fn Image.only_block_changed(self, before: Image, slot: Int, block: [u8
   }
 
   layout.has_no_tag_twice(@tags(), @settings.block_count)
+}
+
+// Each byte is on the page that its offset says.
+pub proof fn Image.same_page(self, other: Image, index: Int) {
+  require @settings == other.settings, 0 <= index < @settings.page_count()
+  require @bytes.size == @settings.image_size(), other.bytes.size == @bytes.size
+  claim (@page(index) == other.page(index)) == every at in 0..@bytes.size {
+    if at / @settings.block_size == index { @bytes[at] == other.bytes[at] }
+  }
 }

@@ -2,6 +2,7 @@
 //
 // An image is a header, then a tag for each slot, then zeros up to a block boundary, and then the
 // slots, each of which holds one block. All numbers are little-endian.
+import ./image { Image }
 
 pub const header_size = 32
 pub const tag_size = 32
@@ -39,6 +40,7 @@ internal fn Settings.page_count(self) -> PageCount {
 
 internal fn Settings.page(self, image: [u8], index: Size) -> [u8] {
   proved require image.size == @image_size() and index < @page_count()
+  claim result == Image { settings: self, bytes: image }.page(index)
 
   image[index * @block_size..][..@block_size]
 }

@@ -34,3 +34,22 @@ pub fn Tree.children_end(self, node: Size) -> Size {
 
   min(@first_child(node) + fan_out, node)
 }
+
+// Whether these are some of the tree's nodes and all those above them, highest number first.
+pub spec fn Tree.are_branches(self, nodes: [Size]) -> Bool {
+  is_falling(nodes) and every node in nodes {
+    node <= @root() and (node == @root() or nodes.has(@parent(node)))
+  }
+}
+
+pub spec fn is_falling(nodes: [Size]) -> Bool {
+  every later in 0..nodes.size {
+    every earlier in 0..later { nodes[earlier] > nodes[later] }
+  }
+}
+
+pub spec fn is_rising(nodes: [Size]) -> Bool {
+  every later in 0..nodes.size {
+    every earlier in 0..later { nodes[earlier] < nodes[later] }
+  }
+}
