@@ -14,11 +14,12 @@ must be proved
 import ./core/checker
 import ./core/disk { Disk }
 import ./core/file { File }
-import ./core/hashes { Hashes }
+import ./core/hashes { Hashes, hash_at }
 import ./core/image { Image }
 import ./core/record { Entry, entry_of, overwritten, resized }
 import ./core/settings
 import ./core/tag { Owner }
+import ./core/tree { Tree }
 import ./core/update
 
 pub type BlockSize = settings.BlockSize
@@ -85,6 +86,12 @@ pub fn Volume.open(take image: List<u8>) -> Volume fails Damage {
 // only in the update's pages. The caller still has to write those pages to its stored image, since
 // no later update has them.
 pub fn Volume.recover(take image: List<u8>, latest: Update) -> Volume fails WrongImage {
+  spec outcome = update.applied(latest, old image)
+  claim succeeds == (update.is_named_by(latest, outcome) and checker.is_right(outcome))
+  claim if succeeds {
+    result.disk.view() == outcome and result.last_image() == outcome.bytes
+  }
+
   hashes = update.apply(latest, edit image) else fail WrongImage {}
 
   // Only a forged update can get this far and be refused.
@@ -109,6 +116,14 @@ pub fn Volume.image(self) -> [u8] { @disk.image }
 // Returns the pages of the image that differ from when the last update was taken, or else from when
 // the volume was made, opened or recovered.
 pub fn Volume.take_update(edit self) -> Update {
+  spec before = Image { settings: (old self).settings(), bytes: (old self).last_image() }
+  spec now = (old self).disk.view()
+  claim @disk.view() == now and @last_image() == now.bytes and update.is_from(result, now)
+  claim every page in 0..Tree.of(now.settings).page_count {
+    update.has_page(result.pages(), page * now.settings.block_size)
+      == (hash_at(now, page) != hash_at(before, page))
+  }
+
   touched = @disk.take_touched()
   changed = @hashes.refresh(@disk.image, touched)
   update.of_pages(@disk.image, @hashes, changed)
