@@ -19,7 +19,6 @@ import ./core/image { Image }
 import ./core/record { Entry, entry_of, overwritten, resized }
 import ./core/settings
 import ./core/tag { Owner }
-import ./core/tree { Tree }
 import ./core/update
 
 pub type BlockSize = settings.BlockSize
@@ -116,10 +115,10 @@ pub fn Volume.image(self) -> [u8] { @disk.image }
 // Returns the pages of the image that differ from when the last update was taken, or else from when
 // the volume was made, opened or recovered.
 pub fn Volume.take_update(edit self) -> Update {
-  spec before = Image { settings: (old self).settings(), bytes: (old self).last_image() }
-  spec now = (old self).disk.view()
+  spec before = (old self).last_view()
+  spec now = (old self).view()
   claim @disk.view() == now and @last_image() == now.bytes and update.is_from(result, now)
-  claim every page in 0..Tree.of(now.settings).page_count {
+  claim every page in 0..now.page_count() {
     update.has_page(result.pages(), page * now.settings.block_size)
       == (hash_at(now, page) != hash_at(before, page))
   }
@@ -325,6 +324,12 @@ fn Volume.need_room(self, more_blocks: Int) fails Problem {
 
 // The image when the last update was taken, or else when the volume was made, opened or recovered.
 internal spec fn Volume.last_image(self) -> [u8] { @disk.taken }
+
+internal spec fn Volume.last_view(self) -> Image {
+  Image { settings: @disk.settings, bytes: @last_image() }
+}
+
+internal spec fn Volume.view(self) -> Image { @disk.view() }
 
 internal spec fn Volume.owner_of(self, path: Str) -> Owner { Owner.of(@disk.settings.salt, path) }
 

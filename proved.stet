@@ -1,7 +1,9 @@
 // The package's rules, in terms of its public calls alone. This file is only here for its proofs,
 // and the package's users can't import it.
+import ./core/hashes { never_collide }
 import ./core/tag { Owner }
-import ./pastless { Damage, Problem, Volume }
+import ./core/update { has_byte, has_page, is_from, written }
+import ./pastless { Damage, DamagedUpdate, Problem, Update, Volume, WrongImage }
 
 // Two volumes with the same settings, paths and contents are identical byte for byte. They can be
 // any two, however they were made or opened, and whatever has been done to them since.
@@ -49,4 +51,118 @@ pub fn check_any(volume: Volume) fails Damage {
   claim succeeds
 
   volume.check()
+}
+
+// Writing an update over the stored image makes it the volume's. No other call changes
+// `last_image`, so that also holds for the next update, and for each in turn.
+pub fn save_in_place(edit volume: Volume, edit stored: [u8]) {
+  proved require stored == volume.last_image() and never_collide(volume.last_view(), volume.view())
+  claim stored == (old volume).image()
+    and stored == volume.image()
+    and stored == volume.last_image()
+
+  latest = take_changed_pages(edit volume)
+  for done, page in latest.pages() {
+    invariant stored == written(old stored, latest.pages()[..done])
+
+    stored[page.offset..page.offset + page.bytes.size].copy_from(page.bytes)
+  }
+
+  prove every at in 0..stored.size {
+    has_byte(latest.pages(), at) or (old stored)[at] == volume.image()[at]
+  } by {
+    (old volume).view().same_byte_if_same_page((old volume).last_view(), at)
+  }
+
+  proof update.mends(latest, volume.view(), old stored)
+}
+
+// An update has exactly the pages that differ.
+pub fn take_changed_pages(edit volume: Volume) -> Update {
+  spec before = (old volume).last_view()
+  spec now = (old volume).view()
+  spec page_size = now.settings.block_size
+  proved require never_collide(volume.last_view(), volume.view())
+  claim volume.view() == now and volume.last_view() == now and is_from(result, now)
+  claim every page in 0..now.page_count() {
+    has_page(result.pages(), page * page_size) == (now.page(page) != before.page(page))
+  }
+
+  claim every at in 0..now.bytes.size {
+    has_byte(result.pages(), at) or now.page(at / page_size) == before.page(at / page_size)
+  }
+
+  latest = volume.take_update()
+  prove every at in 0..now.bytes.size {
+    has_byte(latest.pages(), at) or now.page(at / page_size) == before.page(at / page_size)
+  } by {
+    now.same_byte_if_same_page(before, at)
+    prove has_page(latest.pages(), at / page_size * page_size)
+      or now.page(at / page_size) == before.page(at / page_size)
+  }
+
+  latest
+}
+
+// If two volumes have the same image, and differ from their last in the same pages, then their
+// updates are the same byte for byte, whatever those pages held and whatever calls changed them.
+pub fn take_both(edit a: Volume, edit b: Volume) -> (Update, Update) {
+  proved require a.view() == b.view()
+  proved require never_collide(a.last_view(), a.view()) and never_collide(b.last_view(), b.view())
+  proved require every page in 0..a.view().page_count() {
+    (a.view().page(page) == a.last_view().page(page))
+      == (b.view().page(page) == b.last_view().page(page))
+  }
+
+  claim result.0 == result.1 and result.0.to_bytes() == result.1.to_bytes()
+
+  first = take_changed_pages(edit a)
+  second = take_changed_pages(edit b)
+  proof update.same_pages_same_update(first, second, a.view())
+  (first, second)
+}
+
+// An update is stored, and a crash leaves anything at all in the pages that were to be written.
+// Recovery then gives the volume that it was taken from.
+pub fn crash_and_recover(edit volume: Volume, crashed: [u8]) -> Volume
+    fails DamagedUpdate | WrongImage {
+  spec before = (old volume).last_view()
+  spec now = (old volume).view()
+  spec page_size = now.settings.block_size
+  proved require never_collide(before, now) and crashed.size == before.bytes.size
+  proved require every at in 0..crashed.size {
+    crashed[at] == before.bytes[at] or now.page(at / page_size) != before.page(at / page_size)
+  }
+
+  claim succeeds and result.view() == now and result.last_view() == now
+
+  latest = take_changed_pages(edit volume)
+  prove every at in 0..crashed.size {
+    has_byte(latest.pages(), at) or crashed[at] == now.bytes[at]
+  } by {
+    now.same_byte_if_same_page(before, at)
+  }
+
+  proof update.mends(latest, now, crashed)
+  Volume.recover(crashed, Update.from_bytes(latest.to_bytes()))
+}
+
+// Whatever image it's given, recovery succeeds just if the update's pages make that the volume's.
+pub fn recover_any(edit volume: Volume, stored: [u8]) -> (Update, Volume?) {
+  spec now = (old volume).view()
+  claim if never_collide(update.applied(result.0, stored), now) {
+    (result.1 is not none) == (written(stored, result.0.pages()) == now.bytes)
+      and if result.1 is some(recovered) { recovered.view() == now }
+  }
+
+  latest = volume.take_update()
+  spec outcome = update.applied(latest, stored)
+  prove if update.is_named_by(latest, outcome) and never_collide(outcome, now) {
+    outcome == now
+  } by {
+    hashes.root_fixes_image(outcome, now)
+  }
+
+  recovered = Volume.recover(stored, latest) catch _ { return (latest, none) }
+  (latest, recovered)
 }

@@ -28,7 +28,9 @@ pub spec fn Image.blocks(self) -> [[u8]] {
   })
 }
 
-// The whole image, cut into pages.
+pub spec fn Image.page_count(self) -> Int { @settings.page_count() }
+
+// The bytes of one page. The header and the tags are on pages too.
 pub spec fn Image.page(self, index: Int) -> [u8] {
   opaque
 
@@ -220,4 +222,16 @@ pub proof fn Image.same_page(self, other: Image, index: Int) {
   claim (@page(index) == other.page(index)) == every at in 0..@bytes.size {
     if at / @settings.block_size == index { @bytes[at] == other.bytes[at] }
   }
+}
+
+pub proof fn Image.same_byte_if_same_page(self, other: Image, at: Int) {
+  spec index = at / @settings.block_size
+
+  require @settings == other.settings, 0 <= at < @bytes.size
+  require @bytes.size == @settings.image_size(), other.bytes.size == @bytes.size
+
+  claim 0 <= index < @page_count()
+  claim if @page(index) == other.page(index) { @bytes[at] == other.bytes[at] }
+
+  @same_page(other, index)
 }
