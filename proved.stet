@@ -92,16 +92,7 @@ pub fn take_changed_pages(edit volume: Volume) -> Update {
     has_byte(result.pages(), at) or now.page(at / page_size) == before.page(at / page_size)
   }
 
-  latest = volume.take_update()
-  prove every at in 0..now.bytes.size {
-    has_byte(latest.pages(), at) or now.page(at / page_size) == before.page(at / page_size)
-  } by {
-    now.same_byte_if_same_page(before, at)
-    prove has_page(latest.pages(), at / page_size * page_size)
-      or now.page(at / page_size) == before.page(at / page_size)
-  }
-
-  latest
+  volume.take_update()
 }
 
 // If two volumes have the same image, and differ from their last in the same pages, then their

@@ -315,12 +315,6 @@ pub fn Disk.take_touched(edit self) -> List<Size> {
     result.has(page) or @view().page(page) == before.page(page)
   }
 
-  prove every page in 0..@settings.page_count() {
-    if not @touched.has(page) { @view().page(page) == before.page(page) }
-  } by {
-    @view().same_page(before, page)
-  }
-
   nodes = @touched.take_nodes()
   @taken = proof_only(@image)
   nodes

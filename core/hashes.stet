@@ -35,7 +35,6 @@ pub fn Hashes.of(settings: Settings, image: [u8]) -> Hashes {
   tree = Tree.of(settings)
   var nodes = List.filled(tree.size(), blank_hash)
   for page in 0..tree.page_count {
-    invariant nodes.size == tree.size()
     invariant every at, hash in nodes {
       if at < page { hash[..] == hash_at(view, at) } else { hash == blank_hash }
     }
@@ -45,7 +44,6 @@ pub fn Hashes.of(settings: Settings, image: [u8]) -> Hashes {
   }
 
   for node in tree.page_count..tree.size() {
-    invariant nodes.size == tree.size()
     invariant every at in 0..node { nodes[at][..] == hash_at(view, at) }
 
     proof joins_children(view, nodes, tree.first_child(node), tree.children_end(node))
@@ -88,7 +86,6 @@ pub fn Hashes.refresh(edit self, image: [u8], touched: [Size]) -> List<Size> {
   for at, node in reverse touched {
     spec next = if at == 0 { tree.size() } else { touched[at - 1] }
 
-    invariant @settings == before.settings and @nodes.size == tree.size() and is_rising(changed)
     invariant every other, hash in @nodes {
       hash[..] == if other < next { hash_at(after, other) } else { hash_at(before, other) }
     }

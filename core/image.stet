@@ -216,14 +216,6 @@ pub proof fn Image.only_block_changed(self, before: Image, slot: Int, block: [u8
 }
 
 // Each byte is on the page that its offset says.
-pub proof fn Image.same_page(self, other: Image, index: Int) {
-  require @settings == other.settings, 0 <= index < @settings.page_count()
-  require @bytes.size == @settings.image_size(), other.bytes.size == @bytes.size
-  claim (@page(index) == other.page(index)) == every at in 0..@bytes.size {
-    if at / @settings.block_size == index { @bytes[at] == other.bytes[at] }
-  }
-}
-
 pub proof fn Image.same_byte_if_same_page(self, other: Image, at: Int) {
   spec index = at / @settings.block_size
 
@@ -232,6 +224,4 @@ pub proof fn Image.same_byte_if_same_page(self, other: Image, at: Int) {
 
   claim 0 <= index < @page_count()
   claim if @page(index) == other.page(index) { @bytes[at] == other.bytes[at] }
-
-  @same_page(other, index)
 }

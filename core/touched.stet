@@ -27,11 +27,7 @@ pub fn Touched.add(edit self, page: Size) {
 
   var node = page
   while not @marks[node] {
-    invariant page <= node <= @tree.root() and @marks.size == @tree.size()
     invariant node == page or (node >= @tree.page_count and @marks[page])
-    invariant every other in 0..@tree.page_count {
-      other == page or @marks[other] == (old @marks)[other]
-    }
 
     invariant every other in 0..@tree.root() {
       not @marks[other] or @marks[@tree.parent(other)] or @tree.parent(other) == node
@@ -65,6 +61,8 @@ pub fn Touched.take_nodes(edit self) -> List<Size> {
     invariant 0 <= visited <= nodes.size and nodes.size > 0 and nodes[0] == @tree.root()
     invariant is_falling(nodes)
     invariant every at, found in nodes { @has(found) and found + at <= @tree.root() }
+
+    // Apart from the root, the nodes so far are just the marked children of those visited.
     invariant every found in nodes {
       found == @tree.root() or (visited > 0 and @tree.parent(found) >= nodes[visited - 1])
     }
@@ -72,9 +70,7 @@ pub fn Touched.take_nodes(edit self) -> List<Size> {
     invariant @has_children_of(nodes, nodes[..visited])
     decreases @tree.size() - visited
 
-    spec before = nodes
     for child in reverse @tree.first_child(node)..@tree.children_end(node) {
-      invariant before.is_prefix_of(nodes) and is_falling(nodes)
       invariant every at, found in nodes { @has(found) and child <= found <= @tree.root() - at }
       invariant every other in child..@tree.children_end(node) {
         not @marks[other] or nodes.has(other)
@@ -87,19 +83,9 @@ pub fn Touched.take_nodes(edit self) -> List<Size> {
   }
 
   prove @has_children_of(nodes, nodes)
-  prove every node in 0..@tree.size() { not @marks[node] or nodes.has(node) } by {
-    @is_reached(nodes, node)
-  }
+  prove every node in 0..@tree.size() { not @marks[node] or nodes.has(node) }
 
-  for at, node in nodes {
-    invariant @marks.size == @tree.size()
-    invariant every other in 0..@tree.size() {
-      @marks[other] == ((old @marks)[other] and not nodes[..at].has(other))
-    }
-
-    @marks[node] = false
-  }
-
+  for node in nodes { @marks[node] = false }
   nodes
 }
 

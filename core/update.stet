@@ -169,12 +169,6 @@ fn decode(bytes: [u8]) -> Update? {
 
   var root = [u8(0); digest_size]
   root[..].copy_from(bytes[root_start..count_start])
-  prove every update: Update {
-    if spells(bytes, update) {
-      update.root == root and update.changed == changed and update.settings == settings
-    }
-  }
-
   Update { settings, root, changed }
 }
 

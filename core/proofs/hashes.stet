@@ -12,7 +12,6 @@ proof fn hash_among(image: Image, from: Int, to: Int, node: Int) {
     == hash_at(image, node)
   decreases to
 
-  one_more_hash(image, from, to)
   if node < to - 1 { hash_among(image, from, to - 1, node) }
 }
 
@@ -22,11 +21,7 @@ proof fn joins_children(image: Image, nodes: [Digest], from: Int, to: Int) {
   claim joined(nodes[from..to]) == hashes_between(image, from, to)
   decreases to
 
-  if from < to {
-    joins_children(image, nodes, from, to - 1)
-    one_more_hash(image, from, to)
-    prove nodes[from..to] == nodes[from..to - 1] + [nodes[to - 1]]
-  }
+  if from < to { joins_children(image, nodes, from, to - 1) }
 }
 
 proof fn same_hashes_between(a: Image, b: Image, from: Int, to: Int) {
@@ -36,6 +31,8 @@ proof fn same_hashes_between(a: Image, b: Image, from: Int, to: Int) {
 
   if from < to {
     same_hashes_between(a, b, from, to - 1)
+
+    // Both go on with the same hash.
     one_more_hash(a, from, to)
     one_more_hash(b, from, to)
   }
@@ -59,7 +56,6 @@ proof fn untouched_hash_stays(before: Image, after: Image, touched: [Size], node
     prove every child in tree.first_child(node)..tree.children_end(node) {
       hash_at(after, child) == hash_at(before, child)
     } by {
-      prove tree.parent(child) == node
       untouched_hash_stays(before, after, touched, child)
     }
 
@@ -82,7 +78,6 @@ proof fn root_fixes_hash(a: Image, b: Image, node: Size) {
   if node < tree.root() {
     spec parent = tree.parent(node)
     root_fixes_hash(a, b, parent)
-    prove input_at(a, parent) == input_at(b, parent)
     hash_among(a, tree.first_child(parent), tree.children_end(parent), node)
     hash_among(b, tree.first_child(parent), tree.children_end(parent), node)
   }
@@ -98,9 +93,6 @@ pub proof fn root_fixes_image(a: Image, b: Image) {
 
   prove every at in 0..a.bytes.size { a.bytes[at] == b.bytes[at] } by {
     spec page = at / a.settings.block_size
-    prove page < a.settings.page_count()
     root_fixes_hash(a, b, page)
-    prove input_at(a, page) == input_at(b, page)
-    a.same_page(b, page)
   }
 }

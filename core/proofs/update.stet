@@ -43,7 +43,6 @@ pub proof fn same_pages_same_update(a: Update, b: Update, image: Image) {
 
   same_offsets(a.changed, b.changed, min(a.changed.size, b.changed.size))
   prove a.changed.size == b.changed.size
-  prove every at in 0..a.changed.size { a.changed[at] == b.changed[at] }
 }
 
 proof fn has_an_index(image: Image, page: Page) {
