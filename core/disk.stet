@@ -328,8 +328,9 @@ fn Disk.touch(edit self, start: Size, size: Size) {
   claim @settings == old @settings and @image == old @image and @used == old @used
   claim every at in start..start + size { @touched.has(at / @settings.block_size) }
 
-  @touched.add(start / @settings.block_size)
-  @touched.add((start + size - 1) / @settings.block_size)
+  page = start / @settings.block_size
+  @touched.add(page)
+  if start + size > (page + 1) * @settings.block_size { @touched.add(page + 1) }
 }
 
 fn Disk.set_tag(edit self, slot: Size, tag: Tag) {
