@@ -1,6 +1,6 @@
 # pastless: a disk without a past
 
-A file system, as a Stet package, whose image depends only on its settings and on the paths and contents that it has now. Someone who gets the image can't tell from it in what order the files arrived, or what was deleted. The volume is simulated in memory, and you store its image where you like.
+A file system, as a Stet package, whose image depends only on its settings and on the paths and contents that it has now. Someone who gets the image can't tell from it in what order the files arrived, or what was deleted. The volume is simulated in memory, and you store its image where you like, either whole or [a few pages at a time](#saving-in-place).
 
 Add it with `stet add DIR newsroom/pastless`, where DIR is this folder. The package needs no permissions. This example saves a file, so its own package.stet has to say `may edit tips.img`.
 
@@ -31,6 +31,10 @@ demo/main.stet draws the blocks as two different histories reach the same image.
 |-|-|
 | `Volume.new(settings)` | Makes an empty volume. The settings are `block_count` (1 to 2^31), `block_size` (32 to 65,536, or else 4,096) and a 16-byte `salt` (or else zeros). The whole image has to fit in memory. |
 | `Volume.open(image)` | Loads an image, if it passes the checker. |
+| `Volume.recover(image, update)` | Gives the volume that the update was taken from, if putting its pages into the image gives that volume's image. Otherwise it fails with `WrongImage`. |
+| `take_update()` | Gives an `Update` of the pages that differ from when the last was taken, or else from when the volume was made, opened or recovered. |
+| `update.pages()` | Lists each `Page`'s `offset` and new `bytes`, by rising offset. There may be none. |
+| `update.to_bytes()`, `Update.from_bytes(bytes)` | Keep an update. Bytes that are cut short, lengthened, damaged or wiped fail with `DamagedUpdate`. |
 | `check()` | Compares the volume with a fresh rebuild of its files, or fails with a `Damage` that says where they differ. |
 | `create(path, bytes)`, `write(path, bytes)` | Add a file. If there's one already, `create` fails and `write` replaces it. |
 | `append(path, bytes)`, `write_at(path, offset, bytes)`, `resize(path, size)` | Change a file. Any gap is filled with zeros. |
@@ -39,12 +43,108 @@ demo/main.stet draws the blocks as two different histories reach the same image.
 | `paths(prefix)` | Lists paths in sorted order. It scans the whole volume. |
 | `image()`, `settings()`, `free_blocks()` | Describe the volume. |
 
-A path is names joined by single slashes, such as `tips/harbor`. A file call fails with a `Problem`: `:bad_path`, `:missing`, `:already_exists` or `:full(blocks_short)`. Each call that changes a volume returns how many moves of blocks it made, which you may ignore.
+A path is names joined by single slashes, such as `tips/harbor`. A file call fails with a `Problem`: `:bad_path`, `:missing`, `:already_exists` or `:full(blocks_short)`. Each call that changes a file returns how many moves of blocks it made, which you may ignore.
+
+## Saving in place
+Think of the whole image, header and tags included, as pages of the block size. Store it whole once. From then on, save in three steps, and sync each before the next:
+1. Take an update, and store its bytes.
+2. Write its pages over the stored image.
+3. Wipe the stored update.
+
+To start again, read the stored update. If its bytes are refused, the image is whole, so open it. Otherwise recover with it, and then do steps 2 and 3, since `recover` only mends the image in memory. Every update that you take has to be written before the next, which won't repeat its pages.
+
+This is example/main.stet. Its package.stet has to say `may edit desk`.
+
+```stet
+// Keeps tips in the folder desk/, and lists them. `PATH TEXT` stores one, and `PATH` deletes it.
+must wipe memory
+
+import io
+import newsroom/pastless { Settings, Update, Volume }
+
+const image_file: Path = "desk/image"
+const draft_file: Path = "desk/draft"
+const update_file: Path = "desk/update"
+
+data TooManyArguments {}
+
+fn main() {
+  io.make_private_folders("desk")
+  _lock = io.lock("desk/lock")  // Two runs at once would mix their pages.
+  var volume = start()
+  match Env.args().map(arg => "{arg}") {
+    [path, text] => _ = volume.write(path, text)
+    [path] => if volume.has(path) { volume.remove(path) }
+    [] => {}
+    else => fail TooManyArguments {}
+  }
+
+  save(edit volume)
+  for path in volume.paths() { Console.print("{path}: {volume.read(path).utf8_lossy()}") }
+}
+
+// Loads the volume, and finishes any save that a crash interrupted.
+fn start() -> Volume {
+  if not io.exists(image_file) {
+    var salt = [u8(0); 16]
+    salt[..].copy_from(Random.bytes(16))
+    io.save(image_file, Volume.new(Settings { block_count: 64, salt }).image())
+  }
+
+  wipe(draft_file)
+
+  // Opening the file like this makes its name durable, and creates it on the first run.
+  kept = io.open_to_write(update_file).read_all()
+  update = Update.from_bytes(kept) catch _ {
+    // The last update was at least partly wiped, so all its pages are in the image.
+    volume = Volume.open(io.read(image_file))
+    wipe(update_file)
+    return volume
+  }
+
+  volume = Volume.recover(io.read(image_file), update)
+  finish(update)
+  volume
+}
+
+// If this fails, drop the volume and call `start` again, since no later update has these pages.
+fn save(edit volume: Volume) {
+  update = volume.take_update()
+  if update.pages().is_empty() { return }
+
+  // The update has to be safely on the disk before the image is touched.
+  draft = io.open_to_write(draft_file)
+  draft.write_at(0, update.to_bytes())
+  draft.sync()
+  draft.close()
+  io.rename(draft_file, update_file)
+  finish(update)
+}
+
+fn finish(update: Update) {
+  image = io.open_to_write(image_file)
+  for page in update.pages() { image.write_at(page.offset, page.bytes) }
+  image.sync()
+  wipe(update_file)
+}
+
+// Removing or replacing a file would leave its bytes in the host's free space.
+fn wipe(path: Path) {
+  file = io.open_to_write(path)
+  file.write_at(0, List.filled(file.size(), u8(0)))
+  file.sync()
+  file.resize(0)
+  file.sync()
+}
+```
 
 ## What it doesn't hide
 - **The files that are there.** Nothing is encrypted. A date or a serial number in a path gives the order away, and so does appending tips to one file.
 - **The difference between two images.** Whoever has yesterday's and today's can see what changed.
-- **What's under the image.** The host's file system, SSD, backups, swap and freed memory keep their own pasts. `rename`, `check` and `open` free copies of contents, so put `must wipe memory` at the top of your main file to have those zeroed.
+- **What an update changed.** It shows which pages differ and what's in them now, so it gives away the newest tips, and where one was deleted. It holds the salt too, so guard it as you do the image.
+- **What's in an old update.** Replaying one can bring back a deleted tip, so wipe each once it's written.
+- **Hashes in the volume's memory.** Until the next update is taken, the volume knows which pages were touched, though not in what order, and has a hash of what each held at the last. That could confirm a guess at a deleted tip.
+- **What's under the image.** Some hosts keep overwritten pages anyway, as SSDs, snapshots and copy-on-write file systems do, and neither saving in place nor wiping reaches those. Backups, swap and freed memory keep their own pasts too. `rename`, `check`, `open`, `recover` and dropping an update or its bytes free copies of contents, so put `must wipe memory` at the top of your main file to have those zeroed.
 
 If sources can choose paths, make the salt once from random bytes, with `var salt = [u8(0); 16]` and `salt[..].copy_from(Random.bytes(16))`. Otherwise they could pick paths that collide, and make each call move thousands of blocks. So could anyone who has seen the image, since it holds the salt.
 
@@ -57,12 +157,20 @@ These hold for every volume, whether it was made or opened, with any settings an
 - **A file reads back as it was written,** by any mix of the calls that change it, and a call changes no file but those that it names. `paths` lists all the files with the prefix and nothing else, in order and each once.
 - **A file call is refused only when it has to be:** for a bad path, a file that's missing or already there, or too few free blocks. It then changes nothing.
 - **`open` accepts an image exactly when it's the one that its files should have.** So one with a leftover or a misplaced block is refused, and a saved volume always opens again. There are no checksums, so a change to a file's contents just makes it another file.
-- **No call panics or runs for ever,** whatever image, path or `Size` it's given. That doesn't cover running out of memory, and says nothing of how long a call takes. A `Size` is from 0 to 2^56, and any other number panics in your own code, as does a setting that's out of range. So check one from outside with `Size.of`, `BlockCount.of` or `BlockSize.of`.
+- **Writing each update in turn over the stored image makes it the volume's,** byte for byte. An update has exactly the pages that differ, each once and by rising offset, and taking it leaves the image as it is.
+- **An update and its bytes depend only on the new image and on which pages differ,** and not on what those held or on the calls that changed them.
+- **Recovery gives the volume that the update was taken from,** whatever a crash left in the update's pages. It refuses any image that those pages don't turn into that volume's. Even a forged update can't give a volume that fails the checker.
+- **An update's bytes read back as that update,** and the only bytes that are accepted are some update's, with the right length and checksum.
+- **No call panics or runs for ever,** whatever image, update bytes, path or `Size` it's given. That doesn't cover running out of memory, and says nothing of how long a call takes. A `Size` is from 0 to 2^56, and any other number panics in your own code, as does a setting that's out of range. So check one from outside with `Size.of`, `BlockCount.of` or `BlockSize.of`.
 
-It's proved that a file is known by 192 bits of the SHA-256 hash of the salt and its whole path, and it's assumed that no two paths share those. Two that did would name one file.
+It's proved that a file is known by 192 bits of the SHA-256 hash of the salt and its whole path, and it's assumed that no two paths share those. Two that did would name one file. The proofs about updates likewise assume that SHA-256 doesn't collide on the two images that they compare. The hash's code is Stet's `sha256`, which is marked as experimental: **no cryptographer has read it.**
 
 ## What's only tested, or checked at run time
 - **That the image is in the format below** is tested. The proofs take which bits of the hash are kept, each block's home and priority, and the bytes of the header and of a tag from the code, so they'd hold for other choices too. Histories are compared after every call with a plain model of the files and of the image, on blocks of 32 bytes to 64 KiB. A script takes 256 MiB through two histories.
+- **That an update's bytes are in the format below** is tested against the plain model, in the same histories.
+- **That damage to an update's bytes breaks its checksum** is tested, for each bit of two updates. The checksum isn't a signature, so whoever can write the stored update can change the files.
+- **The example of saving in place** is tested with a kill, a power loss and a failing disk at each of its file operations, on a simulated disk.
+- **An update's cost** is tested by a script that times it on 1 GiB. The other times below are only measured.
 - **Which paths are valid** is tested, since the proofs take that rule from the code too.
 - **Which `Problem` or `Damage` a refusal gives,** and the number in it, is tested.
 - **That few blocks move** is tested, at a half and three quarters full, and so are the counts of moves that calls return.
@@ -79,6 +187,8 @@ bench/main.stet measured these on a volume of 1 GiB, in blocks of 4 KiB, with fi
 
 Every block can be used, but the last few percent are slow: one file that takes them all is written in 2.5 s. That grows faster than the number of blocks, to 25 s for 2 million. A check takes 1 to 2 s, and memory for a second image and some 200 bytes a block.
 
+On that volume at half full, adding a 2 KB tip and turning its update into bytes takes 30 µs, and gives 11 KB on average. Making the volume takes 0.1 s. Opening or recovering it takes 1.3 s, of which about 0.6 s is for hashing its pages. A volume keeps 35 bytes of hashes and marks for each page, which adds under 1% to its memory with blocks of 4 KiB, and doubles it with blocks of 32 bytes.
+
 Those times are for paths that nobody chose to collide. An image with 131,072 that do still opens in 0.2 s, but takes 17 s to list.
 
 ## The image
@@ -91,3 +201,17 @@ Numbers are little-endian, and every byte that isn't described here is zero.
 A file's blocks hold the sizes of its contents and of its path, in 8 bytes each, then the path, and then the contents.
 
 Read a tag as four 64-bit words `a`, `b`, `c` and `n`, and let `s(x)` be the `n`th output of SplitMix64 from the seed `x`. The block's home is slot `s(a) * block_count / 2^64`, rounded down, and its priority is `(s(b), a, b, c, n)`. The layout is what you'd get if the blocks chose in turn, highest priority first, each taking the first vacant slot from its home on and wrapping around.
+
+## An update's bytes
+Numbers are little-endian here too.
+
+| Size | What it holds |
+|-|-|
+| 8 | `PASTUPD1` |
+| 32 | The image's header, since a crash may have damaged the stored one |
+| 32 | The hash of the whole new image |
+| 8 | The number of pages |
+| 8 + the block size, for each page | Its offset and its bytes. Offsets rise, and are multiples of the block size inside the image |
+| 32 | The SHA-256 of all the bytes before it |
+
+To hash an image, put the SHA-256 of each of its pages in a queue, in order. While there's more than one, take 16 from the front, or all if there are fewer, and add the SHA-256 of those, end to end, at the back. The one that's left is the image's hash.

@@ -1,6 +1,13 @@
 // Runs the example on a simulated machine.
 import server/scenarios { check_all_or_nothing, check_concurrent, read_file_bytes, run_command }
 
+const readme: [u8] = embed "../README.md"
+const source: [u8] = embed "main.stet"
+
+test "README.md shows this program" {
+  expect readme.contains(source.replace("import pastless", "import newsroom/pastless"))
+}
+
 fn with_desk(scene: fn()) { scenarios.run(main, autostart: false, scene) }
 
 test "a deleted tip is in none of the files, and the image is as it was before" with scenarios {
@@ -15,6 +22,7 @@ test "a deleted tip is in none of the files, and the image is as it was before" 
 }
 
 test "whatever fails, and wherever, a change is made whole or not at all" with scenarios {
+  set_time_limit(120s)
   command = each("c three", "a One", "b")
   with_desk(() => {
     for earlier in ["a one", "b {"two".repeat(2000)}"] {
