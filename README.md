@@ -51,7 +51,7 @@ Think of the whole image, header and tags included, as pages of the block size. 
 2. Write its pages over the stored image.
 3. Wipe the stored update.
 
-To start again, read the stored update. If its bytes are refused, the image is whole, so open it. Otherwise recover with it, and then do steps 2 and 3, since `recover` only mends the image in memory. Every update that you take has to be written before the next, which won't repeat its pages.
+To start again, read the stored update. If its bytes are refused, open the image, since a crash can only spoil them while that's whole. Otherwise recover with it, and then do steps 2 and 3, since `recover` only mends the image in memory. Every update that you take has to be written before the next, which won't repeat its pages.
 
 This is example/main.stet. Its package.stet has to say `may edit desk`.
 
