@@ -23,7 +23,7 @@ pub type Hashes {
 pub spec fn Hashes.view(self) -> Image { Image { settings: @settings, bytes: @hashed } }
 
 pub fn Hashes.of(settings: Settings, image: [u8]) -> Hashes {
-  proved require image.size == settings.image_size()
+  require image.size == settings.image_size()
   claim result.view() == Image { settings, bytes: image }
 
   spec view = Image { settings, bytes: image }
