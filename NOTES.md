@@ -1,7 +1,7 @@
 # Notes
 
 ## Open questions about the spec
-- **Should recovery accept an image that was cut short, if the update holds every page that's missing?** It's taken that it shouldn't. Saving in place never changes an image's size, so a crash can't cause that, and an image of any other size is refused.
+None.
 
 ## Rules that must always hold
 1. Two volumes with the same settings, paths and contents are identical byte for byte, whatever their histories.
@@ -16,6 +16,8 @@
 10. An update, and its bytes, depend only on the new image and on which pages differ. They show nothing of the order of the calls, and hold nothing of deleted contents, not even a hash.
 11. However much of an update was written before a crash, in whatever order, recovery gives exactly the volume that it was taken from. It never gives any other.
 12. An update's cost follows the pages that calls have touched since the last, and not the volume's size. The volume keeps no second image, and no copy of deleted contents.
+13. Growing loses no file, adds none, and changes no path or contents.
+14. A grown volume's image is, byte for byte, that of a volume made with that many blocks and given the same files.
 
 ## Other rules
 - A folder is only the start of some paths, so `a` and `a/b` can both be files.
@@ -34,3 +36,7 @@
 - An empty update still names its image, so recovering with it refuses any other.
 - Update bytes are refused, even with a right checksum, unless their pages are whole, inside the image and in rising order.
 - `recover` runs the checker too, and reports an image that fails it as `WrongImage`, with no `Damage`.
+- Recovery accepts an image that was cut short if the update holds every page that's wholly or partly missing. It refuses any other short image, even if only zeros are missing, and any that's too long.
+- A volume grows only when it's asked to. Asking for the count that it has does nothing, and asking for fewer is refused, even if the files would fit.
+- Growing isn't a save. The next update has the pages that differ from the image at the last, and every page past that image's end, even one of zeros. Rules 9 and 11 need those.
+- Growing touches every page, so under rule 12 the next update may cost as much as the whole image.
