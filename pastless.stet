@@ -82,11 +82,14 @@ pub fn Volume.open(take image: List<u8>) -> Volume fails Damage {
 }
 
 // Returns the volume that an update was taken from, given an image that differs from that volume's
-// only in the update's pages. The caller still has to write those pages to its stored image, since
-// no later update has them.
+// only in the update's pages, and may be cut short where it has only those left. The caller still
+// has to write those pages to its stored image, since no later update has them.
 pub fn Volume.recover(take image: List<u8>, latest: Update) -> Volume fails WrongImage {
   spec outcome = update.applied(latest, old image)
-  claim succeeds == (update.is_named_by(latest, outcome) and checker.is_right(outcome))
+  claim succeeds
+    == (update.completes(latest, old image.size)
+      and update.is_named_by(latest, outcome)
+      and checker.is_right(outcome))
   claim if succeeds {
     result.disk.view() == outcome and result.last_image() == outcome.bytes
   }

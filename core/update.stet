@@ -3,7 +3,7 @@
 // It doesn't name the image that it follows, since that would be a hash of deleted contents.
 import sha256 { sha256, sha256_of }
 import ./hashes { Digest, Hashes, digest_size, root_of }
-import ./image { Image }
+import ./image { Image, zeros }
 import ./settings { Settings, header_size }
 import ./tree { is_rising }
 
@@ -66,22 +66,39 @@ fn copy_page(settings: Settings, image: [u8], index: Size) -> Page {
   Page { offset: index * settings.block_size, bytes: settings.page(image, index) }
 }
 
-// Puts an update's pages into an image. If that gives the image that it was taken from, this
-// returns its hashes.
-pub fn apply(update: Update, edit image: [u8]) -> Hashes? {
+// Puts an update's pages into an image, which may lack some of them at its end. If that gives the
+// image that it was taken from, this returns its hashes.
+pub fn apply(update: Update, edit image: List<u8>) -> Hashes? {
   spec outcome = applied(update, old image)
-  claim (result is not none) == is_named_by(update, outcome)
+  claim (result is not none) == (completes(update, old image.size) and is_named_by(update, outcome))
   claim if result is some(found) { found.view() == outcome and image == outcome.bytes }
 
-  if image.size != update.settings.image_size() { return none }
+  // This comes first, so that a forged header can't ask for more memory than the pages take.
+  if not update.can_complete(image.size) { return none }
+  size = update.settings.image_size()
+  image.reserve_exact(size - image.size)
+  image.grow_to(size, 0)
+  spec lengthened = image
   for done, page in update.changed {
-    invariant image == written(old image, update.changed[..done])
+    invariant image == written(lengthened, update.changed[..done])
 
     image[page.offset..page.offset + page.bytes.size].copy_from(page.bytes)
   }
 
   hashes = Hashes.of(update.settings, image)
   if hashes.root() == update.root { hashes } else { none }
+}
+
+// Whether an image of this size isn't too long, and lacks nothing that the update doesn't hold.
+fn Update.can_complete(self, size: Size) -> Bool {
+  claim result == completes(self, size)
+
+  var end = size
+  for page in @changed {
+    if page.offset <= end { end = max(end, page.offset + page.bytes.size) }
+  }
+
+  end == @settings.image_size()
 }
 
 // The pages to write over the stored image, by rising offset. There may be none.
@@ -238,8 +255,15 @@ pub spec fn has_byte(pages: [Page], at: Int) -> Bool {
   any page in pages { page.offset <= at < page.offset + page.bytes.size }
 }
 
+// Whether the update holds every byte that an image of this size lacks, and that has none too many.
+pub spec fn completes(update: Update, size: Int) -> Bool {
+  size <= update.settings.image_size()
+    and every at in size..update.settings.image_size() { has_byte(update.changed, at) }
+}
+
 pub spec fn applied(update: Update, image: [u8]) -> Image {
-  Image { settings: update.settings, bytes: written(image, update.changed) }
+  lengthened = image + zeros(update.settings.image_size() - image.size)
+  Image { settings: update.settings, bytes: written(lengthened, update.changed) }
 }
 
 // The image with each page written over it in turn, if it lies inside.

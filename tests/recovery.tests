@@ -1,5 +1,5 @@
 // Finishing a save that was interrupted, and refusing an image that the update doesn't belong to.
-import pastless { DamagedUpdate, Settings, Update, Volume, WrongImage }
+import pastless { DamagedUpdate, Page, Settings, Update, Volume, WrongImage }
 import ./plain
 import ./updates { add_a_then_c, new_volume, take_pages }
 
@@ -35,7 +35,7 @@ test "an image that missed an update is refused, though the result would pass th
   expect Volume.open(stored).paths() == ["c"]
 }
 
-test "so is one that has changed since, or has another size" {
+test "so is one that has changed since, is too long, or lacks a page that the update lacks too" {
   (first, second, both) = add_a_then_c()
   expect Volume.recover(both, second).image() == both
   expect Volume.recover(both, first) fails WrongImage {}
@@ -44,6 +44,48 @@ test "so is one that has changed since, or has another size" {
   for size in 0..both.size {
     expect Volume.recover(both[..size], second) fails WrongImage {}
   }
+}
+
+test "an image that was cut short is accepted just if the update holds all that's missing" {
+  var volume = new_volume()
+  volume.create("a", "one")
+  kept = copy volume.image()
+  take_pages(edit volume, [192, 704])
+  volume.create("h", "two")
+  update = take_pages(edit volume, [192, 256, 704, 768])
+  for size in 704..=832 {
+    var recovered = Volume.recover(kept[..size], update)
+    expect recovered.read("a") == "one".bytes and recovered.read("h") == "two".bytes
+    expect recovered.image().size == 832 and recovered.image() == volume.image()
+    take_pages(edit recovered, [])
+  }
+
+  // These are refused even where all that the update doesn't hold is zeros.
+  for size in 0..704 {
+    expect Volume.recover(kept[..size], update) fails WrongImage {}
+  }
+
+  expect Volume.recover(kept + [0], update) fails WrongImage {}
+  expect Volume.recover(kept[..768].replace("PAST", "past"), update) fails WrongImage {}
+}
+
+test "an update that holds every page needs none of the image" {
+  var volume = Volume.new(Settings { block_count: 1, block_size: 64 })
+  volume.create("a", "one")
+  expect Volume.recover([], volume.take_update()).image() == volume.image()
+}
+
+test "a forged update can't have an image lengthened by more than the pages that it holds" {
+  volume = new_volume()
+  largest = Settings { block_count: 1 << 31, block_size: 1 << 16 }
+  offsets = [0, largest.image_size() - (1 << 16)]
+  pages = offsets.map(offset => Page { offset, bytes: List.filled(1 << 16, u8(0)) })
+  var body = plain.update_bytes(volume.settings(), volume.image(), pages)
+  body.truncate(body.size - 32)
+  body.store_le32(16, u32(largest.block_size))
+  body.store_le32(20, u32(largest.block_count))
+  forged = Update.from_bytes(plain.with_checksum(body))
+  expect Volume.recover(volume.image(), forged) fails WrongImage {}
 }
 
 test "a changed byte is mended if it's on one of the update's pages, and otherwise refused" {
