@@ -1,7 +1,7 @@
 // A file system whose image depends only on its settings and on the paths and contents that it has
 // now. The image can't show when a file arrived, or what was deleted.
 //
-// Each call that changes a volume returns how many times it had to move a block to another slot.
+// Each call that changes a file returns how many times it had to move a block to another slot.
 // That number isn't kept anywhere. A call that fails changes nothing.
 
 pub module
@@ -14,6 +14,7 @@ must be proved
 import ./core/checker
 import ./core/disk { Disk }
 import ./core/file { File }
+import ./core/growth
 import ./core/hashes { Hashes, hash_at }
 import ./core/image { Image }
 import ./core/record { Entry, entry_of, overwritten, resized }
@@ -51,6 +52,13 @@ Problem is Shown {
   }
 }
 
+// `grow` was asked for fewer blocks than the volume has.
+pub data CannotShrink {}
+
+CannotShrink is Shown {
+  fn text(self) -> Text { "the volume already has more blocks than that" }
+}
+
 pub type Volume { disk: Disk, hashes: Hashes }
   // Its image is the header and whole files in the one allowed layout, and every other byte is
   // zero.
@@ -59,9 +67,13 @@ pub type Volume { disk: Disk, hashes: Hashes }
     if fails { identical(self, old self) }
   }
 
-  // The hashes are of the image as it was at the last update.
-  claim @hashes.view() == Image { settings: @disk.settings, bytes: @disk.taken }
-  claim every pub method except [take_update] { @last_image() == (old self).last_image() }
+  // The hashes are of the image as it was at the last update. Unless the volume has grown since,
+  // the disk knows which of that image's pages have been touched.
+  claim @hashes.settings.block_size == @disk.settings.block_size
+  claim @hashes.settings.block_count <= @disk.settings.block_count
+  claim @hashes.view().bytes.size == @hashes.settings.image_size()
+  claim if @hashes.settings == @disk.settings { @hashes.view().bytes == @disk.taken }
+  claim every pub method except [take_update] { @last_view() == (old self).last_view() }
 
 // Returns an empty volume. Its whole image is allocated now.
 pub fn Volume.new(settings: Settings) -> Volume {
@@ -116,19 +128,42 @@ pub fn Volume.settings(self) -> Settings { @disk.settings }
 pub fn Volume.image(self) -> [u8] { @disk.image }
 
 // Returns the pages of the image that differ from when the last update was taken, or else from when
-// the volume was made, opened or recovered.
+// the volume was made, opened or recovered. Any page that growing has added since then differs.
 pub fn Volume.take_update(edit self) -> Update {
   spec before = (old self).last_view()
   spec now = (old self).view()
-  claim @disk.view() == now and @last_image() == now.bytes and update.is_from(result, now)
+  claim @disk.view() == now and @last_view() == now and update.is_from(result, now)
   claim every page in 0..now.page_count() {
     update.has_page(result.pages(), page * now.settings.block_size)
-      == (hash_at(now, page) != hash_at(before, page))
+      == (page >= before.page_count() or hash_at(now, page) != hash_at(before, page))
   }
 
   touched = @disk.take_touched()
-  changed = @hashes.refresh(@disk.image, touched)
+  changed = if @hashes.settings == @disk.settings {
+    @hashes.refresh(@disk.image, touched)
+  } else {
+    @hashes.rehash(@disk.settings, @disk.image)
+  }
+
   update.of_pages(@disk.image, @hashes, changed)
+}
+
+// Gives the volume this many blocks in all. It rebuilds the whole image, and holds both the old and
+// the new one meanwhile. The next update has all the pages that this changed or added.
+pub fn Volume.grow(edit self, block_count: BlockCount) fails CannotShrink {
+  spec was = old self
+  spec added = block_count - was.settings().block_count
+  claim succeeds == (added >= 0)
+  claim if added == 0 { identical(self, was) }
+  claim if succeeds {
+    @settings() == Settings { ..was.settings(), block_count }
+      and @free_blocks() == was.free_blocks() + added
+  }
+
+  claim every owner: Owner { @file_of(owner) == was.file_of(owner) }
+
+  if block_count < @disk.settings.block_count { fail CannotShrink {} }
+  if block_count > @disk.settings.block_count { @disk = growth.grown(@disk, block_count) }
 }
 
 pub fn Volume.free_blocks(self) -> Size { @disk.free() }
@@ -326,11 +361,9 @@ fn Volume.need_room(self, more_blocks: Int) fails Problem {
 // owner, which is the hash of its path.
 
 // The image when the last update was taken, or else when the volume was made, opened or recovered.
-internal spec fn Volume.last_image(self) -> [u8] { @disk.taken }
+internal spec fn Volume.last_image(self) -> [u8] { @last_view().bytes }
 
-internal spec fn Volume.last_view(self) -> Image {
-  Image { settings: @disk.settings, bytes: @last_image() }
-}
+internal spec fn Volume.last_view(self) -> Image { @hashes.view() }
 
 internal spec fn Volume.view(self) -> Image { @disk.view() }
 

@@ -67,7 +67,7 @@ pub fn compare_with_rebuild(disk: Disk) fails Damage {
 }
 
 // Finds the files by reading every tag, so it doesn't depend on where their blocks are.
-fn recover(disk: Disk) -> List<Document> fails Damage {
+pub fn recover(disk: Disk) -> List<Document> fails Damage {
   claim if succeeds { rebuild.can_be_stored(disk.settings, result) }
   claim if is_right(disk.view()) { succeeds and rebuild.are_files_of(disk.view(), result) }
 

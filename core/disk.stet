@@ -20,7 +20,7 @@ pub type Disk {
   slots_start: Size,
   touched: Touched,
 
-  // The image as it was when the touched pages were last taken.
+  // The image as it was when the touched pages were last taken, or else when the disk was made.
   pub readonly taken: ProofOnly<List<u8>>,
 }
   claim @image.size == @settings.image_size() and @slots_start == @settings.slots_start()

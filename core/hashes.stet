@@ -112,6 +112,29 @@ pub fn Hashes.refresh(edit self, image: [u8], touched: [Size]) -> List<Size> {
   changed
 }
 
+// Catches up with the image of a volume that has grown. Returns the pages that differ or are new,
+// in rising order.
+pub fn Hashes.rehash(edit self, settings: Settings, image: [u8]) -> List<Size> {
+  require image.size == settings.image_size()
+  spec before = (old self).view()
+  spec after = Image { settings, bytes: image }
+  claim @view() == after and is_rising(result)
+  claim every page in result { page < settings.page_count() }
+  claim every page in 0..settings.page_count() {
+    result.has(page)
+      == (page >= before.page_count() or hash_at(after, page) != hash_at(before, page))
+  }
+
+  earlier = replace(edit self, Hashes.of(settings, image))
+  had = earlier.settings.page_count()
+  var changed = List<Size>()
+  for page in 0..settings.page_count() {
+    if page >= had or @nodes[page] != earlier.nodes[page] { changed.push(page) }
+  }
+
+  changed
+}
+
 fn hash_of_children(tree: Tree, nodes: [Digest], node: Size) -> Digest {
   proved require nodes.size == tree.size() and tree.page_count <= node < tree.size()
   claim result[..] == sha256_of(joined(nodes[tree.first_child(node)..tree.children_end(node)]))
