@@ -37,6 +37,29 @@ test "so is the first, which stores the whole image" with scenarios {
   with_desk(() => check_all_or_nothing("a one", reads: [""]))
 }
 
+// Grows the volume if it's given an argument, and prints its size and its tips.
+fn grow_desk() {
+  io.make_private_folders("desk")
+  var volume = start()
+  if not volume.has("a") { volume.create("a", "one") }
+  if not Env.args().is_empty() { volume.grow(66) }
+  save(edit volume)
+  Console.print("{volume.settings().block_count}: {volume.read("a").utf8_lossy()}")
+}
+
+fn growing_main() -> u8 {
+  grow_desk() catch _ { return 1 }
+  0
+}
+
+test "so is growing, which the same steps save by lengthening the image" with scenarios {
+  set_time_limit(120s)
+  scenarios.run(growing_main, autostart: false, () => {
+    expect run_command("").stdout == "64: one\n"
+    check_all_or_nothing("grow", reads: [""])
+  })
+}
+
 test "after a crash, the next start leaves no update behind, and later saves work" with scenarios {
   with_desk(() => {
     expect run_command("a one").exit_code == 0

@@ -94,7 +94,6 @@ test "it's measured from the last update, whatever sizes and files came and went
   offsets = [0, 192, 256, 384, 448, 704, 768] + List.filled_by<Size>(12, at => 832 + at * 64)
   update = take_pages(edit direct, offsets)
   expect winding.take_update().to_bytes() == update.to_bytes()
-  stored.grow_to(1600, 255)
   plain.write_pages(edit stored, update.pages())
   expect stored == direct.image()
 }

@@ -1,5 +1,5 @@
 // Runs histories of calls on a volume and on a plain Map, and compares them after every call.
-import pastless { Problem, Settings, Update, Volume }
+import pastless { CannotShrink, Problem, Settings, Update, Volume }
 import random
 import ./plain { Files }
 
@@ -14,6 +14,7 @@ table Name | path: Str {
 type Length = Int where 0 <= it <= 150
 type SlotCount = Int where 1 <= it <= 24
 type SmallBlock = Int where 32 <= it <= 70
+type Growth = Int where -1 <= it <= 3
 
 // Sizes and offsets are counted in units, which are single bytes unless the blocks are large.
 type Call =
@@ -80,7 +81,7 @@ fn files_after(settings: Settings, take files: Files, call: Call, step: Int, uni
   files
 }
 
-fn save_in_place(edit volume: Volume, edit stored: [u8], edit rng: random.Rng) {
+fn save_in_place(edit volume: Volume, edit stored: List<u8>, edit rng: random.Rng) {
   update = volume.take_update()
   expect update.pages() == plain.changed_pages(volume.settings(), stored, volume.image())
   expect update.to_bytes() == plain.update_bytes(volume.settings(), volume.image(), update.pages())
@@ -88,6 +89,7 @@ fn save_in_place(edit volume: Volume, edit stored: [u8], edit rng: random.Rng) {
 
   // A crash leaves each page as it was, written, torn or full of garbage.
   var crashed = copy stored
+  crashed.grow_to(volume.image().size, 0)
   for page in update.pages() {
     edit place = crashed[page.offset..][..page.bytes.size]
     tear = rng.below(page.bytes.size)
@@ -99,6 +101,11 @@ fn save_in_place(edit volume: Volume, edit stored: [u8], edit rng: random.Rng) {
     }
   }
 
+  // It may also have stopped anywhere in lengthening the image.
+  if crashed.size > stored.size {
+    crashed.truncate(stored.size + rng.below(crashed.size - stored.size + 1))
+  }
+
   recovered = Volume.recover(crashed, update)
   expect recovered.image() == volume.image()
   plain.write_pages(edit stored, update.pages())
@@ -106,10 +113,28 @@ fn save_in_place(edit volume: Volume, edit stored: [u8], edit rng: random.Rng) {
   if rng.below(4) == 0 { volume = recovered }
 }
 
-fn expect_agreement(settings: Settings, calls: [Call], unit: Size = 1) {
-  var volume = Volume.new(settings), files = Files()
+// Returns the settings that the volume should then have.
+fn ask_to_grow(edit volume: Volume, settings: Settings, more: Growth) -> Settings {
+  block_count = max(1, settings.block_count + more)
+  if block_count < settings.block_count {
+    expect volume.grow(block_count) fails CannotShrink {}
+    return settings
+  }
+
+  volume.grow(block_count)
+  Settings { ..settings, block_count }
+}
+
+// Before each call, the volume is asked for as many more blocks as `growth` has for that step.
+fn expect_agreement(first: Settings, calls: [Call], unit: Size = 1, growth: [Growth] = []) {
+  var settings = first, volume = Volume.new(settings), files = Files()
   var stored = plain.image_of(settings, files), rng = random.new(calls.size)
   for step, call in calls {
+    if growth.get(step) is some(more) {
+      settings = ask_to_grow(edit volume, settings, more)
+      expect volume.image() == plain.image_of(settings, files)
+    }
+
     var expected: Problem? = none, actual: Problem? = none
     { files = files_after(settings, files, call, step, unit) } catch problem { expected = problem }
     run_on_volume(edit volume, call, step, unit) catch problem { actual = problem }
@@ -145,6 +170,16 @@ test "after any history, the image is the plain one for the files that are left"
   expect_agreement(Settings { block_count, block_size, salt }, calls)
 }
 
+test "that also holds for a volume that grows along the way" (
+  block_count: SlotCount,
+  block_size: SmallBlock,
+  salt: [u8; 16],
+  steps: List<(Growth, Call)>,
+) {
+  settings = Settings { block_count, block_size, salt }
+  expect_agreement(settings, steps.map(step => step.1), growth: steps.map(step => step.0))
+}
+
 fn random_call(edit rng: random.Rng) -> Call {
   (name, other) = (Name.all[rng.below(4)], Name.all[rng.below(4)])
   (offset, size) = (rng.below(151), rng.below(151))
@@ -171,6 +206,14 @@ test "that also holds for blocks of the default size, and up to the largest" {
   var rng = random.new(block_size)
   calls = List.filled_by(60, _ => random_call(edit rng))
   expect_agreement(Settings { block_count: 12, block_size }, calls, block_size / 32 + 1)
+}
+
+test "that also holds for a volume that starts with one block, and grows slowly enough to fill" {
+  block_size = each(32, 47, 4096, 1 << 16)
+  var rng = random.new(block_size)
+  calls = List.filled_by(if block_size < 4096 { 400 } else { 40 }, _ => random_call(edit rng))
+  growth = List.filled_by<Growth>(calls.size, _ => Int(rng.below(calls.size) < 20))
+  expect_agreement(Settings { block_count: 1, block_size }, calls, block_size / 32, growth)
 }
 
 test "no part of a large block keeps what was cut off or deleted" {

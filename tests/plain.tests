@@ -36,14 +36,17 @@ pub fn changed_pages(settings: Settings, before: [u8], after: [u8]) -> List<Page
   var pages = List<Page>()
   for offset in 0..after.size by settings.block_size {
     bytes = after[offset..offset + settings.block_size]
-    if not before[offset..].starts_with(bytes) { pages.push(Page { offset, bytes }) }
+    is_added = offset >= before.size
+    if is_added or not before[offset..].starts_with(bytes) { pages.push(Page { offset, bytes }) }
   }
 
   pages
 }
 
-pub fn write_pages(edit image: [u8], pages: [Page]) {
+// Like a file, the image is lengthened by a write past its end.
+pub fn write_pages(edit image: List<u8>, pages: [Page]) {
   for page in pages {
+    image.grow_to(page.offset + page.bytes.size, 0)
     for at, byte in page.bytes { image[page.offset + at] = byte }
   }
 }
