@@ -102,6 +102,23 @@ fn measure_updates(settings: Settings) {
   )
 }
 
+// Doubles a half-full volume, and takes the update that follows.
+fn measure_growth(settings: Settings) {
+  doubled = BlockCount.of(2 * settings.block_count) else return
+  var volume = Volume.new(settings)
+  tip = List.filled(settings.block_size / 2 - 16, u8('x'))
+  while volume.free_blocks() > settings.block_count / 2 {
+    volume.create("{volume.free_blocks()}", tip)
+  }
+
+  _ = volume.take_update()
+  start = Clock.monotonic()
+  volume.grow(doubled)
+  grown = Clock.monotonic()
+  mebibytes = (volume.take_update().pages().size * settings.block_size) >> 20
+  Console.print("double {grown - start}, its update {Clock.monotonic() - grown}, {mebibytes} MiB")
+}
+
 // The worst case is a file that takes the last free block.
 fn measure_one_file(settings: Settings, percent: Int) {
   var volume = Volume.new(settings)
@@ -126,6 +143,7 @@ fn main() -> u8 {
   Console.print("{settings.block_count} blocks of {settings.block_size} bytes")
   measure_many_files(settings)
   measure_updates(settings)
+  measure_growth(settings)
   for percent in [50, 100] { measure_one_file(settings, percent) }
   0
 }
