@@ -145,6 +145,11 @@ pub fn Volume.take_update(edit self) -> Update {
     @hashes.rehash(@disk.settings, @disk.image)
   }
 
+  prove every page in 0..now.page_count() {
+    changed.has(page)
+      == (page >= before.page_count() or hash_at(now, page) != hash_at(before, page))
+  }
+
   update.of_pages(@disk.image, @hashes, changed)
 }
 

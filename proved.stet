@@ -1,9 +1,12 @@
 // The package's rules, in terms of its public calls alone. This file is only here for its proofs,
 // and the package's users can't import it.
 import ./core/hashes { never_collide }
+import ./core/image { Image }
 import ./core/tag { Owner }
-import ./core/update { has_byte, has_page, is_from, written }
-import ./pastless { Damage, DamagedUpdate, Problem, Update, Volume, WrongImage }
+import ./core/update { has_byte, has_page, is_from }
+import ./pastless {
+  BlockCount, CannotShrink, Damage, DamagedUpdate, Problem, Settings, Update, Volume, WrongImage,
+}
 
 // Two volumes with the same settings, paths and contents are identical byte for byte. They can be
 // any two, however they were made or opened, and whatever has been done to them since.
@@ -53,9 +56,49 @@ pub fn check_any(volume: Volume) fails Damage {
   volume.check()
 }
 
+// Growing loses no file, adds none, and changes no path or contents.
+pub fn grow_and_read(edit volume: Volume, block_count: BlockCount, path: Str) fails CannotShrink {
+  claim volume.has(path) == (old volume).has(path)
+  claim if (old volume).read(path) returns was { volume.read(path) == was }
+  claim every listed: Text {
+    volume.paths().has(listed) == (old volume).paths().has(listed)
+  }
+
+  volume.grow(block_count)
+  proof lists_no_more(volume, old volume)
+  proof lists_no_more(old volume, volume)
+}
+
+proof fn lists_no_more(a: Volume, b: Volume) {
+  require a.settings().salt == b.settings().salt
+  require every owner: Owner { a.file_of(owner) == b.file_of(owner) }
+  claim every path in a.paths() { b.paths().has(path) }
+
+  prove every path in a.paths() { b.paths().has(path) } by {
+    prove b.file_of(a.owner_of(path)) is some(entry) and entry.path == path.bytes
+    prove any other in b.paths() { b.owner_of(other) == a.owner_of(path) }
+  }
+}
+
+// A grown volume's image is that of any volume that has as many blocks and the same files, such as
+// one that was made that large.
+pub fn grow_like(edit volume: Volume, other: Volume) fails CannotShrink {
+  spec block_count = other.settings().block_count
+  proved require other.settings() == Settings { ..volume.settings(), block_count }
+  proved require volume.paths() == other.paths()
+  proved require every path in volume.paths() { volume.read(path) == other.read(path) }
+  claim succeeds == (block_count >= (old volume).settings().block_count)
+  claim if succeeds { volume.image() == other.image() }
+
+  prove every owner: Owner { volume.file_of(owner) == other.file_of(owner) }
+  volume.grow(other.settings().block_count)
+  proof volume.is_fixed_by_its_files(other)
+}
+
 // Writing an update over the stored image makes it the volume's. No other call changes
 // `last_image`, so that also holds for the next update, and for each in turn.
-pub fn save_in_place(edit volume: Volume, edit stored: [u8]) {
+pub fn save_in_place(edit volume: Volume, edit stored: List<u8>) {
+  spec now = (old volume).view()
   proved require stored == volume.last_image() and never_collide(volume.last_view(), volume.view())
   claim stored == (old volume).image()
     and stored == volume.image()
@@ -63,18 +106,25 @@ pub fn save_in_place(edit volume: Volume, edit stored: [u8]) {
 
   latest = take_changed_pages(edit volume)
   for done, page in latest.pages() {
-    invariant stored == written(old stored, latest.pages()[..done])
+    invariant old stored.size <= stored.size <= now.bytes.size
+    invariant every earlier in latest.pages()[..done] {
+      earlier.offset + earlier.bytes.size <= stored.size
+    }
 
+    invariant every at in 0..stored.size {
+      if has_byte(latest.pages()[..done], at) {
+        stored[at] == now.bytes[at]
+      } else {
+        at >= old stored.size or stored[at] == (old stored)[at]
+      }
+    }
+
+    // Like a file, the image is lengthened by a write past its end.
+    stored.grow_to(page.offset + page.bytes.size, 0)
     stored[page.offset..page.offset + page.bytes.size].copy_from(page.bytes)
   }
 
-  prove every at in 0..stored.size {
-    has_byte(latest.pages(), at) or (old stored)[at] == volume.image()[at]
-  } by {
-    (old volume).view().same_byte_if_same_page((old volume).last_view(), at)
-  }
-
-  proof update.mends(latest, volume.view(), old stored)
+  prove has_byte(latest.pages(), now.bytes.size - 1) or old stored.size == now.bytes.size
 }
 
 // An update has exactly the pages that differ.
@@ -85,14 +135,31 @@ pub fn take_changed_pages(edit volume: Volume) -> Update {
   proved require never_collide(volume.last_view(), volume.view())
   claim volume.view() == now and volume.last_view() == now and is_from(result, now)
   claim every page in 0..now.page_count() {
-    has_page(result.pages(), page * page_size) == (now.page(page) != before.page(page))
+    has_page(result.pages(), page * page_size) == differs(before, now, page)
   }
 
   claim every at in 0..now.bytes.size {
-    has_byte(result.pages(), at) or now.page(at / page_size) == before.page(at / page_size)
+    has_byte(result.pages(), at) == differs(before, now, at / page_size)
   }
 
-  volume.take_update()
+  claim every at in 0..now.bytes.size {
+    has_byte(result.pages(), at) or (at < before.bytes.size and now.bytes[at] == before.bytes[at])
+  }
+
+  latest = volume.take_update()
+  prove every at in 0..now.bytes.size {
+    differs(before, now, at / page_size)
+      or (at < before.bytes.size and now.bytes[at] == before.bytes[at])
+  } by {
+    before.same_byte_if_same_page(now, at)
+  }
+
+  latest
+}
+
+// Whether a page was added by growing, or holds other bytes than it did.
+spec fn differs(before: Image, now: Image, page: Int) -> Bool {
+  page >= before.page_count() or now.page(page) != before.page(page)
 }
 
 // If two volumes have the same image, and differ from their last in the same pages, then their
@@ -101,8 +168,7 @@ pub fn take_both(edit a: Volume, edit b: Volume) -> (Update, Update) {
   proved require a.view() == b.view()
   proved require never_collide(a.last_view(), a.view()) and never_collide(b.last_view(), b.view())
   proved require every page in 0..a.view().page_count() {
-    (a.view().page(page) == a.last_view().page(page))
-      == (b.view().page(page) == b.last_view().page(page))
+    differs(a.last_view(), a.view(), page) == differs(b.last_view(), b.view(), page)
   }
 
   claim result.0 == result.1 and result.0.to_bytes() == result.1.to_bytes()
@@ -114,35 +180,34 @@ pub fn take_both(edit a: Volume, edit b: Volume) -> (Update, Update) {
 }
 
 // An update is stored, and a crash leaves anything at all in the pages that were to be written.
-// Recovery then gives the volume that it was taken from.
+// Any of those may be missing from the image's end, as after growing. Recovery then gives the
+// volume that the update was taken from.
 pub fn crash_and_recover(edit volume: Volume, crashed: [u8]) -> Volume
     fails DamagedUpdate | WrongImage {
   spec before = (old volume).last_view()
   spec now = (old volume).view()
   spec page_size = now.settings.block_size
-  proved require never_collide(before, now) and crashed.size == before.bytes.size
-  proved require every at in 0..crashed.size {
-    crashed[at] == before.bytes[at] or now.page(at / page_size) != before.page(at / page_size)
+  proved require never_collide(before, now) and crashed.size <= now.bytes.size
+  proved require every at in 0..now.bytes.size {
+    differs(before, now, at / page_size)
+      or (at < crashed.size and crashed.get(at) == before.bytes.get(at))
   }
 
   claim succeeds and result.view() == now and result.last_view() == now
 
   latest = take_changed_pages(edit volume)
-  prove every at in 0..crashed.size {
-    has_byte(latest.pages(), at) or crashed[at] == now.bytes[at]
-  } by {
-    now.same_byte_if_same_page(before, at)
-  }
-
   proof update.mends(latest, now, crashed)
   Volume.recover(crashed, Update.from_bytes(latest.to_bytes()))
 }
 
-// Whatever image it's given, recovery succeeds just if the update's pages make that the volume's.
+// Whatever image it's given, recovery succeeds just if the update holds all that's missing from it,
+// and its pages make it the volume's.
 pub fn recover_any(edit volume: Volume, stored: [u8]) -> (Update, Volume?) {
   spec now = (old volume).view()
   claim if never_collide(update.applied(result.0, stored), now) {
-    (result.1 is not none) == (written(stored, result.0.pages()) == now.bytes)
+    (result.1 is not none)
+        == (update.completes(result.0, stored.size)
+          and update.applied(result.0, stored).bytes == now.bytes)
       and if result.1 is some(recovered) { recovered.view() == now }
   }
 

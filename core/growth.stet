@@ -21,5 +21,7 @@ pub fn grown(disk: Disk, block_count: BlockCount) -> Disk {
 
   settings = Settings { ..disk.settings, block_count }
   documents = checker.recover(disk) catch _ { panic("an intact disk has only whole files") }
-  Disk.unchecked(settings, rebuild.image_of(settings, documents))
+  image = rebuild.image_of(settings, documents)
+  proof record.same_files_same_room(disk.view(), Image { settings, bytes: image })
+  Disk.unchecked(settings, image)
 }

@@ -215,13 +215,15 @@ pub proof fn Image.only_block_changed(self, before: Image, slot: Int, block: [u8
   layout.has_no_tag_twice(@tags(), @settings.block_count)
 }
 
-// Each byte is on the page that its offset says.
+// Each byte is on the page that its offset says, whatever the image's size.
 pub proof fn Image.same_byte_if_same_page(self, other: Image, at: Int) {
   spec index = at / @settings.block_size
 
-  require @settings == other.settings, 0 <= at < @bytes.size
-  require @bytes.size == @settings.image_size(), other.bytes.size == @bytes.size
+  require @settings.block_size == other.settings.block_size, 0 <= at < other.bytes.size
+  require @bytes.size == @settings.image_size(), other.bytes.size == other.settings.image_size()
 
-  claim 0 <= index < @page_count()
-  claim if @page(index) == other.page(index) { @bytes[at] == other.bytes[at] }
+  claim 0 <= index < other.page_count() and (index < @page_count()) == (at < @bytes.size)
+  claim if index < @page_count() and @page(index) == other.page(index) {
+    @bytes[at] == other.bytes[at]
+  }
 }

@@ -1,6 +1,7 @@
 // Which files an image holds, and the proof that they fix its blocks. Nothing here is compiled.
 import ./file { path_start }
 import ./image { Image, zeros }
+import ./layout
 import ./settings { Settings }
 import ./tag { Owner, Tag, vacant }
 
@@ -143,6 +144,34 @@ proof fn same_file_same_block(a: Image, b: Image, tag: Tag, stored: Entry?) {
     block_in_record(a, tag.owner, Int(tag.number) - 1)
     block_in_record(b, tag.owner, Int(tag.number) - 1)
   }
+}
+
+// The same files take as many blocks, however many slots there are.
+pub proof fn same_files_same_room(a: Image, b: Image) {
+  require a.settings.block_size == b.settings.block_size, a.is_sound(), b.is_sound()
+  require has_whole_files(a), has_whole_files(b)
+  require every owner: Owner { entry_of(a, owner) == entry_of(b, owner) }
+  claim a.used() == b.used()
+
+  prove every tag: Tag { a.has(tag) == b.has(tag) } by {
+    is_stored(a, tag.owner)
+    is_stored(b, tag.owner)
+  }
+
+  uses_no_more(a, b)
+  uses_no_more(b, a)
+}
+
+proof fn uses_no_more(a: Image, b: Image) {
+  require a.is_sound(), every tag: Tag { not a.has(tag) or b.has(tag) }
+  claim a.used() <= b.used()
+
+  layout.has_no_tag_twice(a.tags(), a.settings.block_count)
+  pigeonhole(
+    a.tags().filter(held => held != vacant),
+    held => held,
+    b.tags().filter(held => held != vacant),
+  )
 }
 
 proof fn one_spelling(a: [u8], b: [u8], entry: Entry) {

@@ -11,15 +11,18 @@ pub proof fn written_byte(stored: [u8], pages: [Page], source: [u8], at: Int) {
 }
 
 pub proof fn mends(update: Update, image: Image, stored: [u8]) {
-  require is_from(update, image), stored.size == image.bytes.size
-  require every at in 0..stored.size {
-    has_byte(update.pages(), at) or stored[at] == image.bytes[at]
+  require is_from(update, image), stored.size <= image.bytes.size
+  require every at in 0..image.bytes.size {
+    has_byte(update.pages(), at) or (at < stored.size and stored[at] == image.bytes[at])
   }
 
-  claim applied(update, stored) == image
+  claim completes(update, stored.size) and applied(update, stored) == image
 
-  prove every at in 0..stored.size { written(stored, update.changed)[at] == image.bytes[at] } by {
-    written_byte(stored, update.changed, image.bytes, at)
+  spec lengthened = stored + zeros(image.bytes.size - stored.size)
+  prove every at in 0..image.bytes.size {
+    written(lengthened, update.changed)[at] == image.bytes[at]
+  } by {
+    written_byte(lengthened, update.changed, image.bytes, at)
   }
 }
 
