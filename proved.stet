@@ -76,7 +76,6 @@ proof fn lists_no_more(a: Volume, b: Volume) {
 
   prove every path in a.paths() { b.paths().has(path) } by {
     prove b.file_of(a.owner_of(path)) is some(entry) and entry.path == path.bytes
-    prove any other in b.paths() { b.owner_of(other) == a.owner_of(path) }
   }
 }
 

@@ -153,6 +153,7 @@ pub proof fn same_files_same_room(a: Image, b: Image) {
   require every owner: Owner { entry_of(a, owner) == entry_of(b, owner) }
   claim a.used() == b.used()
 
+  // Which blocks a file has depends only on its size and the block size.
   prove every tag: Tag { a.has(tag) == b.has(tag) } by {
     is_stored(a, tag.owner)
     is_stored(b, tag.owner)

@@ -94,12 +94,9 @@ fn Update.can_complete(self, size: Size) -> Bool {
   claim result == completes(self, size)
 
   var end = size
-  for done, page in @changed {
-    // The pages so far hold every byte from the image's end up to `end`, and not that one.
+  for page in @changed {
+    // The pages so far hold every byte from the image's end up to `end`.
     invariant size <= end and every at in size..end { has_byte(@changed, at) }
-    invariant every earlier in @changed[..done] {
-      earlier.offset + earlier.bytes.size <= end or earlier.offset > end
-    }
 
     if page.offset <= end { end = max(end, page.offset + page.bytes.size) }
   }
