@@ -31,7 +31,8 @@ demo/main.stet draws the blocks as two different histories reach the same image.
 |-|-|
 | `Volume.new(settings)` | Makes an empty volume. The settings are `block_count` (1 to 2^31), `block_size` (32 to 65,536, or else 4,096) and a 16-byte `salt` (or else zeros). The whole image has to fit in memory. |
 | `Volume.open(image)` | Loads an image, if it passes the checker. |
-| `Volume.recover(image, update)` | Gives the volume that the update was taken from, if putting its pages into the image gives that volume's image. Otherwise it fails with `WrongImage`. |
+| `Volume.recover(image, update)` | Gives the volume that the update was taken from, if putting its pages into the image gives that volume's image. The image may be cut short, if the update holds every page that's wholly or partly missing. Otherwise it fails with `WrongImage`. |
+| `grow(block_count)` | [Grows](#growing) the volume to that many blocks in all, up to 2^31. Fewer than it has fails with `CannotShrink`. |
 | `take_update()` | Gives an `Update` of the pages that differ from when the last was taken, or else from when the volume was made, opened or recovered. |
 | `update.pages()` | Lists each `Page`'s `offset` and new `bytes`, by rising offset. There may be none. |
 | `update.to_bytes()`, `Update.from_bytes(bytes)` | Keep an update. Bytes that are cut short, lengthened, damaged or wiped fail with `DamagedUpdate`. |
@@ -138,13 +139,20 @@ fn wipe(path: Path) {
 }
 ```
 
+## Growing
+`volume.grow(2048)` makes it a volume of 2,048 blocks, with the same block size, salt and files. The added blocks are free at once, even if it was completely full, and its image is the one that it would have if it had been made that large. Asking for the count that it has does nothing. Asking for fewer is refused, even if the files would fit, and a volume never grows by itself.
+
+Growing rebuilds the whole image. Taking a half-full 1 GiB volume of 4 KiB blocks to 2 GiB takes 0.5 to 2 s, and a full one about 1 s. Small blocks are slower: doubling a half-full volume of 8 million blocks of 32 bytes takes 6 s. Meanwhile it needs memory for both images, 3 GiB in the first case, and some 200 bytes for each block that's in use. As with a new volume, running out of memory ends the program.
+
+Save it as you would any other change. The next update has the pages that differ and every added page, even those of zeros, so writing it lengthens the stored image, and recovery works wherever that was interrupted. That update is most of the image. For the half-full volume above it takes 1 to 3 s and 1.6 GiB of memory, and its bytes take as much again.
+
 ## What it doesn't hide
 - **The files that are there.** Nothing is encrypted. A date or a serial number in a path gives the order away, and so does appending tips to one file.
 - **The difference between two images.** Whoever has yesterday's and today's can see what changed.
-- **What an update changed.** It shows which pages differ and what's in them now, so it gives away the newest tips, and where one was deleted. It holds the salt too, so guard it as you do the image.
+- **What an update changed.** It shows which pages differ and what's in them now, so it gives away the newest tips, and where one was deleted. The first after growing has nearly every file, and shows the earlier size. It holds the salt too, so guard it as you do the image.
 - **What's in an old update.** Replaying one can bring back a deleted tip, so wipe each once it's written.
 - **Hashes in the volume's memory.** Until the next update is taken, the volume knows which pages were touched, though not in what order, and has a hash of what each held at the last. That could confirm a guess at a deleted tip.
-- **What's under the image.** Some hosts keep overwritten pages anyway, as SSDs, snapshots and copy-on-write file systems do, and neither saving in place nor wiping reaches those. Backups, swap and freed memory keep their own pasts too. `rename`, `check`, `open`, `recover` and dropping an update or its bytes free copies of contents, so put `must wipe memory` at the top of your main file to have those zeroed.
+- **What's under the image.** Some hosts keep overwritten pages anyway, as SSDs, snapshots and copy-on-write file systems do, and neither saving in place nor wiping reaches those. Backups, swap and freed memory keep their own pasts too. `rename`, `grow`, `check`, `open`, `recover` and dropping an update or its bytes free copies of contents, so put `must wipe memory` at the top of your main file to have those zeroed.
 
 If sources can choose paths, make the salt once from random bytes, with `var salt = [u8(0); 16]` and `salt[..].copy_from(Random.bytes(16))`. Otherwise they could pick paths that collide, and make each call move thousands of blocks. So could anyone who has seen the image, since it holds the salt.
 
@@ -157,20 +165,22 @@ These hold for every volume, whether it was made or opened, with any settings an
 - **A file reads back as it was written,** by any mix of the calls that change it, and a call changes no file but those that it names. `paths` lists all the files with the prefix and nothing else, in order and each once.
 - **A file call is refused only when it has to be:** for a bad path, a file that's missing or already there, or too few free blocks. It then changes nothing.
 - **`open` accepts an image exactly when it's the one that its files should have.** So one with a leftover or a misplaced block is refused, and a saved volume always opens again. There are no checksums, so a change to a file's contents just makes it another file.
-- **Writing each update in turn over the stored image makes it the volume's,** byte for byte. An update has exactly the pages that differ, each once and by rising offset, and taking it leaves the image as it is.
+- **Growing loses no file, adds none, and changes no path or contents.** It keeps the block size and the salt, and frees just as many blocks as it adds. It's refused exactly when it's asked for fewer blocks. Then, or if it's asked for as many, it changes nothing.
+- **A grown volume's image is that of a volume made with that many blocks** and given the same files, byte for byte.
+- **Writing each update in turn over the stored image makes it the volume's,** byte for byte. An update has exactly the pages that differ or were added by growing, each once and by rising offset, and taking it leaves the image as it is.
 - **An update and its bytes depend only on the new image and on which pages differ,** and not on what those held or on the calls that changed them.
-- **Recovery gives the volume that the update was taken from,** whatever a crash left in the update's pages. It refuses any image that those pages don't turn into that volume's. Even a forged update can't give a volume that fails the checker.
+- **Recovery gives the volume that the update was taken from,** whatever a crash left in the update's pages, and however many of them are missing from the image's end. It refuses any image that's too long, that lacks a byte that the update doesn't hold, or that those pages don't turn into that volume's. Even a forged update can't give a volume that fails the checker.
 - **An update's bytes read back as that update,** and the only bytes that are accepted are some update's, with the right length and checksum.
 - **No call panics or runs for ever,** whatever image, update bytes, path or `Size` it's given. That doesn't cover running out of memory, and says nothing of how long a call takes. A `Size` is from 0 to 2^56, and any other number panics in your own code, as does a setting that's out of range. So check one from outside with `Size.of`, `BlockCount.of` or `BlockSize.of`.
 
 It's proved that a file is known by 192 bits of the SHA-256 hash of the salt and its whole path, and it's assumed that no two paths share those. Two that did would name one file. The proofs about updates likewise assume that SHA-256 doesn't collide on the two images that they compare. The hash's code is Stet's `sha256`, which is marked as experimental: **no cryptographer has read it.**
 
 ## What's only tested, or checked at run time
-- **That the image is in the format below** is tested. The proofs take which bits of the hash are kept, each block's home and priority, and the bytes of the header and of a tag from the code, so they'd hold for other choices too. Histories are compared after every call with a plain model of the files and of the image, on blocks of 32 bytes to 64 KiB. A script takes 256 MiB through two histories.
+- **That the image is in the format below** is tested. The proofs take which bits of the hash are kept, each block's home and priority, and the bytes of the header and of a tag from the code, so they'd hold for other choices too. Histories, with and without growing, are compared after every call with a plain model of the files and of the image, on blocks of 32 bytes to 64 KiB. A script takes 256 MiB through two histories.
 - **That an update's bytes are in the format below** is tested against the plain model, in the same histories.
 - **That damage to an update's bytes breaks its checksum** is tested, for each bit of two updates. The checksum isn't a signature, so whoever can write the stored update can change the files.
-- **The example of saving in place** is tested with a kill, a power loss and a failing disk at each of its file operations, on a simulated disk.
-- **An update's cost** is tested by a script that times it on 1 GiB. The other times below are only measured.
+- **The example of saving in place** is tested with a kill, a power loss and a failing disk at each of its file operations, on a simulated disk. So is saving a grown volume with its functions.
+- **An update's cost, and that growing takes under ten seconds,** are tested by scripts that time them on 1 GiB. The other times and amounts of memory on this page are only measured.
 - **Which paths are valid** is tested, since the proofs take that rule from the code too.
 - **Which `Problem` or `Damage` a refusal gives,** and the number in it, is tested.
 - **That few blocks move** is tested, at a half and three quarters full, and so are the counts of moves that calls return.
