@@ -157,7 +157,7 @@ Save it as you would any other change. The next update has the pages that differ
 If sources can choose paths, make the salt once from random bytes, with `var salt = [u8(0); 16]` and `salt[..].copy_from(Random.bytes(16))`. Otherwise they could pick paths that collide, and make each call move thousands of blocks. So could anyone who has seen the image, since it holds the salt.
 
 ## What's proved
-These hold for every volume, whether it was made or opened, with any settings and after any calls. proved.stet states the main rules in terms of the public calls, and pastless.stet has each call's claims.
+These hold for every volume, whether it was made or opened, with any settings and after any calls. The conditions are below the list. proved.stet states the main rules in terms of the public calls, and pastless.stet has each call's claims.
 
 - **Two volumes are identical byte for byte** if they have the same settings, list the same paths and read the same contents. An image holds only its header and whole files, and every other byte is zero.
 - **A contested position always goes to the same block.** Of any two blocks the same one always wins, and a block is only ever past its home because the slots in between hold blocks that beat it.
@@ -165,13 +165,15 @@ These hold for every volume, whether it was made or opened, with any settings an
 - **A file reads back as it was written,** by any mix of the calls that change it, and a call changes no file but those that it names. `paths` lists all the files with the prefix and nothing else, in order and each once.
 - **A file call is refused only when it has to be:** for a bad path, a file that's missing or already there, or too few free blocks. It then changes nothing.
 - **`open` accepts an image exactly when it's the one that its files should have.** So one with a leftover or a misplaced block is refused, and a saved volume always opens again. There are no checksums, so a change to a file's contents just makes it another file.
-- **Growing loses no file, adds none, and changes no path or contents.** It keeps the block size and the salt, and frees just as many blocks as it adds. It's refused exactly when it's asked for fewer blocks. Then, or if it's asked for as many, it changes nothing.
+- **Growing loses no file, adds none, and changes no path or contents.** It keeps the block size and the salt, and every added block is free. Only asking for fewer blocks is refused. Asking for fewer, or for the same number, changes nothing.
 - **A grown volume's image is that of a volume made with that many blocks** and given the same files, byte for byte.
-- **Writing each update in turn over the stored image makes it the volume's,** byte for byte. An update has exactly the pages that differ or were added by growing, each once and by rising offset, and taking it leaves the image as it is.
+- **Writing each update in turn over the stored image makes it the volume's,** byte for byte. An update has exactly the pages that differ since the last one or were added by growing, each once and by rising offset. Taking it leaves the image as it is.
 - **An update and its bytes depend only on the new image and on which pages differ,** and not on what those held or on the calls that changed them.
-- **Recovery gives the volume that the update was taken from,** whatever a crash left in the update's pages, and however many of them are missing from the image's end. It refuses any image that's too long, that lacks a byte that the update doesn't hold, or that those pages don't turn into that volume's. Even a forged update can't give a volume that fails the checker.
+- **Recovery gives the volume that the update was taken from,** whatever a crash left in the update's pages, even if some of them are missing from the image's end. It refuses an image that's too long, that's missing any other page or part of one, or that differs from that volume's outside the update's pages. Even a forged update can't give a volume that fails the checker.
 - **An update's bytes read back as that update,** and the only bytes that are accepted are some update's, with the right length and checksum.
 - **No call panics or runs for ever,** whatever image, update bytes, path or `Size` it's given. That doesn't cover running out of memory, and says nothing of how long a call takes. A `Size` is from 0 to 2^56, and any other number panics in your own code, as does a setting that's out of range. So check one from outside with `Size.of`, `BlockCount.of` or `BlockSize.of`.
+
+**Writing updates and recovering are only proved to work from the right stored image.** That's the volume's image when its last update was taken or, before the first, when it was made, opened or recovered. Nothing checks this as you save. If you change a volume, store it whole and then save in place, later updates can miss pages. The stored image may then keep a deleted tip, or fail to open.
 
 It's proved that a file is known by 192 bits of the SHA-256 hash of the salt and its whole path, and it's assumed that no two paths share those. Two that did would name one file. The proofs about updates likewise assume that SHA-256 doesn't collide on the two images that they compare. The hash's code is Stet's `sha256`, which is marked as experimental: **no cryptographer has read it.**
 
