@@ -164,7 +164,7 @@ These hold for every volume, whether it was made or opened, with any settings an
 - **Adding and then deleting a file restores the earlier image.**
 - **A file reads back as it was written,** by any mix of the calls that change it, and a call changes no file but those that it names. `paths` lists all the files with the prefix and nothing else, in order and each once.
 - **A file call is refused only when it has to be:** for a bad path, a file that's missing or already there, or too few free blocks. It then changes nothing.
-- **`open` accepts an image exactly when it's the one that its files should have.** So one with a leftover or a misplaced block is refused, and a saved volume always opens again. There are no checksums, so a change to a file's contents just makes it another file.
+- **`open` accepts an image exactly when it's the one that its files should have.** So one with a leftover or a misplaced block is refused, and an image that was stored whole always opens again. There are no checksums, so a change to a file's contents just makes it another file.
 - **Growing loses no file, adds none, and changes no path or contents.** It keeps the block size and the salt, and every added block is free. Only asking for fewer blocks is refused. Asking for fewer, or for the same number, changes nothing.
 - **A grown volume's image is that of a volume made with that many blocks** and given the same files, byte for byte.
 - **Writing each update in turn over the stored image makes it the volume's,** byte for byte. An update has exactly the pages that differ since the last one or were added by growing, each once and by rising offset. Taking it leaves the image as it is.
