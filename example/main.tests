@@ -1,5 +1,8 @@
 // Runs the example on a simulated machine.
-import server/scenarios { check_all_or_nothing, check_concurrent, read_file_bytes, run_command }
+import server/scenarios {
+  CommandResult, check_all_or_nothing, check_concurrent, power_loss, read_file_bytes, run_command,
+  set_disk_fault,
+}
 
 const readme: [u8] = embed "../README.md"
 const source: [u8] = embed "main.stet"
@@ -57,6 +60,60 @@ test "so is growing, which the same steps save by lengthening the image" with sc
   scenarios.run(growing_main, autostart: false, () => {
     expect run_command("").stdout == "64: one\n"
     check_all_or_nothing("grow", reads: [""])
+  })
+}
+
+// `PATH TEXT` stores a tip and `grow` doubles the first size. It prints the size and the tips.
+fn use_desk() {
+  io.make_private_folders("desk")
+  if not io.exists(image_file) {
+    io.save(image_file, Volume.new(Settings { block_count: 64 }).image())
+  }
+
+  var volume = start()
+  match Env.args().map(arg => "{arg}") {
+    [path, text] => _ = volume.write(path, text)
+    ["grow"] => volume.grow(128)
+    else => {}
+  }
+
+  save(edit volume)
+  tips = volume.paths().map(path => "{path}={volume.read(path).utf8_lossy()}")
+  Console.print("{volume.settings().block_count}: {tips.join(" ")}")
+}
+
+fn doubling_main() -> u8 {
+  use_desk() catch e { return io.report(1, "{e}") }
+  0
+}
+
+test "a tip outlasts a failed sync of the grown image, a start and a power loss" with scenarios {
+  scenarios.run(doubling_main, autostart: false, () => {
+    expect run_command("a one") == CommandResult { stdout: "64: a=one\n" }
+    set_disk_fault(:error_after(13))
+    failed = run_command("grow")
+    expect failed.exit_code == 1 and failed.stderr.contains("desk/image")
+    set_disk_fault(:ok)
+    expect run_command("") == CommandResult { stdout: "128: a=one\n" }
+    power_loss()
+    expect run_command("") == CommandResult { stdout: "128: a=one\n" }
+  })
+}
+
+test "eight tips outlast any fault in growing, another try and a power loss" with scenarios {
+  set_time_limit(120s)
+  scenarios.run(doubling_main, autostart: false, () => {
+    for number in 0..8 { expect run_command("t{number} tip{number}").exit_code == 0 }
+    tips = List.filled_by(8, number => "t{number}=tip{number}").join(" ")
+    small = CommandResult { stdout: "64: {tips}\n" }
+    large = CommandResult { stdout: "128: {tips}\n" }
+
+    grown = simulate(() => run_command("grow"))
+    next = run_command("")
+    expect next == large or (next == small and grown.exit_code != 0)
+    expect run_command("grow") == large
+    power_loss()
+    expect run_command("") == large
   })
 }
 
