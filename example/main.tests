@@ -3,6 +3,8 @@ import server/scenarios {
   CommandResult, check_all_or_nothing, check_concurrent, power_loss, read_file_bytes, run_command,
   set_disk_fault,
 }
+import system { FakeDisk, Rewind }
+import ./faults
 
 const readme: [u8] = embed "../README.md"
 const source: [u8] = embed "main.stet"
@@ -115,6 +117,11 @@ test "eight tips outlast any fault in growing, another try and a power loss" wit
     power_loss()
     expect run_command("") == large
   })
+}
+
+test "no series of faults loses what a save or a start has reported" (seed: u16)
+    with Fs, Disk, FileInfo, FileControl, Rewind = FakeDisk.new() {
+  faults.expect_no_loss(each(1000, 4096, 5000), seed, start, save)
 }
 
 test "after a crash, the next start leaves no update behind, and later saves work" with scenarios {
