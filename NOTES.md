@@ -18,6 +18,7 @@ None.
 12. An update's cost follows the pages that calls have touched since the last, and not the volume's size. The volume keeps no second image, and no copy of deleted contents.
 13. Growing loses no file, adds none, and changes no path or contents.
 14. A grown volume's image is, byte for byte, that of a volume made with that many blocks and given the same files.
+15. With README.md's steps or its example, once a save or a start has reported success, no later crash or power loss loses a saved tip, whatever failed before.
 
 ## Other rules
 - A folder is only the start of some paths, so `a` and `a/b` can both be files.

@@ -52,7 +52,7 @@ Think of the whole image, header and tags included, as pages of the block size. 
 2. Write its pages over the stored image.
 3. Wipe the stored update.
 
-To start again, read the stored update. If its bytes are refused, open the image, since a crash can only spoil them while that's whole. Otherwise recover with it, and then do steps 2 and 3, since `recover` only mends the image in memory. Every update that you take has to be written before the next, which won't repeat its pages.
+To start again, read the stored update. If its bytes are refused, open the image, since a crash can only spoil them while that's whole. Otherwise recover with it. If the update holds the image's last pages, overwrite as many as it has in a row with zeros, and cut them off the stored image. After a failed sync, space that a file has just gained may keep nothing until then. Then do steps 2 and 3, since `recover` only mends the image in memory. Every update that you take has to be written before the next, which won't repeat its pages.
 
 This is example/main.stet. Its package.stet has to say `may edit desk`.
 
@@ -104,6 +104,14 @@ fn start() -> Volume {
   }
 
   volume = Volume.recover(io.read(image_file), update)
+
+  // If a sync failed as the image grew, its new space may keep nothing until it has been cut off.
+  var end = volume.image().size
+  for page in reverse update.pages() {
+    if page.offset + page.bytes.size == end { end = page.offset }
+  }
+
+  wipe(image_file, from: end)
   finish(update)
   volume
 }
@@ -129,12 +137,13 @@ fn finish(update: Update) {
   wipe(update_file)
 }
 
-// Removing or replacing a file would leave its bytes in the host's free space.
-fn wipe(path: Path) {
+// Just cutting, removing or replacing a file would leave its bytes in the host's free space.
+fn wipe(path: Path, from: Size = 0) {
   file = io.open_to_write(path)
-  file.write_at(0, List.filled(file.size(), u8(0)))
+  size = Size.of(file.size() - from) else fail file.error(:changed)
+  file.write_at(from, List.filled(size, u8(0)))
   file.sync()
-  file.resize(0)
+  file.resize(from)
   file.sync()
 }
 ```

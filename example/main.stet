@@ -45,6 +45,14 @@ fn start() -> Volume {
   }
 
   volume = Volume.recover(io.read(image_file), update)
+
+  // If a sync failed as the image grew, its new space may keep nothing until it has been cut off.
+  var end = volume.image().size
+  for page in reverse update.pages() {
+    if page.offset + page.bytes.size == end { end = page.offset }
+  }
+
+  wipe(image_file, from: end)
   finish(update)
   volume
 }
@@ -70,11 +78,12 @@ fn finish(update: Update) {
   wipe(update_file)
 }
 
-// Removing or replacing a file would leave its bytes in the host's free space.
-fn wipe(path: Path) {
+// Just cutting, removing or replacing a file would leave its bytes in the host's free space.
+fn wipe(path: Path, from: Size = 0) {
   file = io.open_to_write(path)
-  file.write_at(0, List.filled(file.size(), u8(0)))
+  size = Size.of(file.size() - from) else fail file.error(:changed)
+  file.write_at(from, List.filled(size, u8(0)))
   file.sync()
-  file.resize(0)
+  file.resize(from)
   file.sync()
 }
