@@ -48,3 +48,54 @@ test "nor does one that's undone by going back to a copy or a backup" {
   expect stored == volume.image()
   expect offsets(update) == [0, 57_344, 188_416]
 }
+
+type Name = a | b | h
+type Length = Int where 0 <= it <= 40
+type SmallBlock = Int where 32 <= it <= 70
+
+type Event = write(Name, Length) | remove(Name) | grow | save | keep_copy | diverge(Divergence)
+
+// The ways for a volume to be wrong about what's stored.
+type Divergence = store_whole | go_back | open_backup | start_afresh | drop_update | damage(u16, u8)
+
+fn diverge(edit volume: Volume, edit stored: List<u8>, kept: Volume, how: Divergence) {
+  match how {
+    :store_whole => stored = copy volume.image()
+    :go_back => volume = copy kept
+    :open_backup => volume = Volume.open(kept.image())
+    :start_afresh => volume = Volume.new(volume.settings())
+    :drop_update => _ = volume.take_update()
+    :damage(at, byte) => stored[32 + Int(at) % (stored.size - 32)] = byte
+  }
+
+  // A stored image never shrinks, so a volume from before it grew has to grow too.
+  volume.grow(max(volume.settings().block_count, Int(stored.load_le32(12))))
+}
+
+test "whatever was stored, a save writes just the pages that differ, and leaves the volume's image" (
+  block_size: SmallBlock,
+  salt: [u8; 16],
+  events: List<Event>,
+) {
+  var volume = Volume.new(Settings { block_count: 6, block_size, salt })
+  var stored = copy volume.image(), kept = copy volume
+  for step, event in events + [:save] {
+    match event {
+      :write(name, size) => _ = volume.write(name.name, List.filled(size, u8(step % 255 + 1)))
+      :remove(name) => if volume.has(name.name) { volume.remove(name.name) }
+      :grow => volume.grow(volume.settings().block_count + 1)
+      :keep_copy => kept = copy volume
+      :diverge(how) => diverge(edit volume, edit stored, kept, how)
+      :save => {
+        update = volume.take_update()
+        pages = plain.changed_pages(volume.settings(), stored, volume.image())
+        expect offsets(update) == pages.map(page => page.offset)
+        expect update.to_bytes() == plain.update_bytes(volume.settings(), volume.image(), pages)
+        plain.write_pages(edit stored, update.pages().first_items(step % 4))
+        expect Volume.recover(stored, update).image() == volume.image()
+        plain.write_pages(edit stored, update.pages())
+        expect stored == volume.image()
+      }
+    }
+  }
+}
