@@ -12,13 +12,15 @@ None.
 6. The checker accepts an image only if it's the one that a fresh rebuild of its files gives.
 7. At moderate fullness, ordinary calls move few blocks.
 8. No call panics or runs for ever, whatever image, update bytes, path or `Size` it's given, as long as there's enough memory.
-9. Writing each update in turn over the stored image makes it the volume's image at that update, byte for byte.
+9. Writing each update in turn over the stored image makes it the volume's image at that update, byte for byte, if the caller keeps README.md's rule for showing it.
 10. An update, and its bytes, depend only on the new image and on which pages differ. They show nothing of the order of the calls, and hold nothing of deleted contents, not even a hash.
 11. However much of an update was written before a crash, in whatever order, recovery gives exactly the volume that it was taken from. It never gives any other.
 12. An update's cost follows the pages that calls have touched since the last, and not the volume's size. The volume keeps no second image, and no copy of deleted contents.
 13. Growing loses no file, adds none, and changes no path or contents.
 14. A grown volume's image is, byte for byte, that of a volume made with that many blocks and given the same files.
 15. With README.md's steps or its example, once a save or a start has reported success, no later crash or power loss loses a saved tip, whatever failed before.
+16. Writing the next update over an image that the volume was shown makes it the volume's image, byte for byte, with nothing left of any other tip.
+17. A volume keeps no copy of an image that it was shown, and its updates hold none of that image's deleted contents.
 
 ## Other rules
 - A folder is only the start of some paths, so `a` and `a/b` can both be files.
@@ -40,4 +42,6 @@ None.
 - Recovery accepts an image that was cut short if the update holds every page that's wholly or partly missing. It refuses any other short image, even if only zeros are missing, and any that's too long.
 - A volume grows only when it's asked to. Asking for the count that it has does nothing, and asking for fewer is refused, even if the files would fit.
 - Growing isn't a save. The next update has the pages that differ from the image at the last, and every page past that image's end, even one of zeros. Rules 9 and 11 need those.
-- Growing touches every page, so under rule 12 the next update may cost as much as the whole image.
+- Growing touches every page, so under rule 12 the next update may cost as much as the whole image. So does showing an image with fewer blocks. Showing any other touches just the pages that differ.
+- Showing isn't a save, and counts only for the next update. Growing in between doesn't undo it.
+- A shown image with several faults is refused for the first of these: its header, its length, its block size, its salt and its count.

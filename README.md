@@ -33,7 +33,8 @@ demo/main.stet draws the blocks as two different histories reach the same image.
 | `Volume.open(image)` | Loads an image, if it passes the checker. |
 | `Volume.recover(image, update)` | Gives the volume that the update was taken from, if putting its pages into the image gives that volume's image. The image may be cut short, if the update holds every page that's wholly or partly missing. Otherwise it fails with `WrongImage`. |
 | `grow(block_count)` | [Grows](#growing) the volume to that many blocks in all, up to 2^31. Fewer than it has fails with `CannotShrink`. |
-| `take_update()` | Gives an `Update` of the pages that differ from when the last was taken, or else from when the volume was made, opened or recovered. |
+| `take_update()` | Gives an `Update` of the pages that differ from when the last was taken, or else from when the volume was made, opened or recovered. If it has been shown an image since, they're the pages that differ from that one. |
+| `show_stored(image)` | [Shows](#showing-the-stored-image) the volume the stored image, so that its next update has exactly the pages that differ from it or lie past its end. It fails with a `Mismatch`. |
 | `update.pages()` | Lists each `Page`'s `offset` and new `bytes`, by rising offset. There may be none. |
 | `update.to_bytes()`, `Update.from_bytes(bytes)` | Keep an update. Bytes that are cut short, lengthened, damaged or wiped fail with `DamagedUpdate`. |
 | `check()` | Compares the volume with a fresh rebuild of its files, or fails with a `Damage` that says where they differ. |
@@ -47,7 +48,7 @@ demo/main.stet draws the blocks as two different histories reach the same image.
 A path is names joined by single slashes, such as `tips/harbor`. A file call fails with a `Problem`: `:bad_path`, `:missing`, `:already_exists` or `:full(blocks_short)`. Each call that changes a file returns how many moves of blocks it made, which you may ignore.
 
 ## Saving in place
-Think of the whole image, header and tags included, as pages of the block size. Store it whole once. From then on, save in three steps, and sync each before the next:
+Think of the whole image, header and tags included, as pages of the block size. Store it whole once, and [show](#showing-the-stored-image) it to the volume. From then on, save in three steps, and sync each before the next:
 1. Take an update, and store its bytes.
 2. Write its pages over the stored image.
 3. Wipe the stored update.
@@ -148,6 +149,13 @@ fn wipe(path: Path, from: Size = 0) {
 }
 ```
 
+## Showing the stored image
+A volume can't see what's stored, so there's one rule: **before you save, call `volume.show_stored(image)` with the stored image, unless this very volume was loaded from it or shown it, and nothing but each of its own updates has been written there since.** So show it after you store the image whole, go back to a copy of the volume, or open a backup. The example above needn't, since it only saves the volume that it loaded. Without this no call fails, but the update misses pages, and the stored image may keep a deleted tip, lack a new one or not open.
+
+The next update then has exactly the pages that differ from the shown image or lie past its end, and is saved and recovered like any other. You can show it before or after your changes, and if you show several, the last counts. Showing changes no file, keeps no copy, and takes no longer than opening. It doesn't stand in for starting again after a crash or a failed save, since what an image reads back as may not be on the disk then.
+
+The image needn't pass the checker, and may have fewer blocks. It's refused, with nothing changed, for a `:bad_header`, a `:wrong_size(size)` for its header, an `:other_block_size`, an `:other_salt` or `:more_blocks(count)` than the volume. So to go back to a backup from before growing, grow it to that count first.
+
 ## Growing
 `volume.grow(2048)` makes it a volume of 2,048 blocks, with the same block size, salt and files. The added blocks are free at once, even if it was completely full, and its image is the one that it would have if it had been made that large. Asking for the count that it has does nothing. Asking for fewer is refused, even if the files would fit, and a volume never grows by itself.
 
@@ -158,9 +166,9 @@ Save it as you would any other change. The next update has the pages that differ
 ## What it doesn't hide
 - **The files that are there.** Nothing is encrypted. A date or a serial number in a path gives the order away, and so does appending tips to one file.
 - **The difference between two images.** Whoever has yesterday's and today's can see what changed.
-- **What an update changed.** It shows which pages differ and what's in them now, so it gives away the newest tips, and where one was deleted. The first after growing has nearly every file, and shows the earlier size. It holds the salt too, so guard it as you do the image.
+- **What an update changed.** It shows which pages differ and what's in them now, so it gives away the newest tips, and where one was deleted. The first after growing, or after showing a smaller image, has nearly every file, and shows the earlier size. It holds the salt too, so guard it as you do the image.
 - **What's in an old update.** Replaying one can bring back a deleted tip, so wipe each once it's written.
-- **Hashes in the volume's memory.** Until the next update is taken, the volume knows which pages were touched, though not in what order, and has a hash of what each held at the last. That could confirm a guess at a deleted tip.
+- **Hashes in the volume's memory.** Until the next update is taken, the volume knows which pages were touched, though not in what order, and has a hash of what each held at the last, or in an image that it has been shown. That could confirm a guess at a deleted tip.
 - **What's under the image.** Some hosts keep overwritten pages anyway, as SSDs, snapshots and copy-on-write file systems do, and neither saving in place nor wiping reaches those. Backups, swap and freed memory keep their own pasts too. `rename`, `grow`, `check`, `open`, `recover` and dropping an update or its bytes free copies of contents, so put `must wipe memory` at the top of your main file to have those zeroed.
 
 If sources can choose paths, make the salt once from random bytes, with `var salt = [u8(0); 16]` and `salt[..].copy_from(Random.bytes(16))`. Otherwise they could pick paths that collide, and make each call move thousands of blocks. So could anyone who has seen the image, since it holds the salt.
@@ -182,7 +190,7 @@ These hold for every volume, whether it was made or opened, with any settings an
 - **An update's bytes read back as that update,** and the only bytes that are accepted are some update's, with the right length and checksum.
 - **No call panics or runs for ever,** whatever image, update bytes, path or `Size` it's given. That doesn't cover running out of memory, and says nothing of how long a call takes. A `Size` is from 0 to 2^56, and any other number panics in your own code, as does a setting that's out of range. So check one from outside with `Size.of`, `BlockCount.of` or `BlockSize.of`.
 
-**Writing updates and recovering are only proved to work from the right stored image.** That's the volume's image when its last update was taken or, before the first, when it was made, opened or recovered. Nothing checks this as you save. If you change a volume, store it whole and then save in place, later updates can miss pages. The stored image may then keep a deleted tip, or fail to open.
+**Writing updates and recovering are only proved to work from the right stored image.** That's the volume's image when its last update was taken or, before the first, when it was made, opened or recovered. If it has been shown any since, it's the last of those. Nothing checks this as you save, so keep to [the rule for showing](#showing-the-stored-image).
 
 It's proved that a file is known by 192 bits of the SHA-256 hash of the salt and its whole path, and it's assumed that no two paths share those. Two that did would name one file. The proofs about updates likewise assume that SHA-256 doesn't collide on the two images that they compare. The hash's code is Stet's `sha256`, which is marked as experimental: **no cryptographer has read it.**
 

@@ -19,6 +19,7 @@ import ./core/hashes { Hashes, hash_at }
 import ./core/image { Image }
 import ./core/record { Entry, entry_of, overwritten, resized }
 import ./core/settings
+import ./core/shown
 import ./core/tag { Owner }
 import ./core/update
 
@@ -33,6 +34,7 @@ pub type Update = update.Update
 pub type Page = update.Page
 pub type DamagedUpdate = update.DamagedUpdate
 pub type WrongImage = update.WrongImage
+pub type Mismatch = shown.Mismatch
 
 // No problem holds a path, so that logging one can't record who wrote, and when.
 pub type Problem =
@@ -67,13 +69,15 @@ pub type Volume { disk: Disk, hashes: Hashes }
     if fails { identical(self, old self) }
   }
 
-  // The hashes are of the image as it was at the last update. Unless the volume has grown since,
-  // the disk knows which of that image's pages have been touched.
+  // The hashes are of the image that the next update will be written over. Unless that has fewer
+  // blocks, the disk knows which pages may differ from it.
   claim @hashes.settings.block_size == @disk.settings.block_size
   claim @hashes.settings.block_count <= @disk.settings.block_count
   claim @hashes.view().bytes.size == @hashes.settings.image_size()
   claim if @hashes.settings == @disk.settings { @hashes.view().bytes == @disk.taken }
-  claim every pub method except [take_update] { @last_view() == (old self).last_view() }
+  claim every pub method except [take_update, show_stored] {
+    @last_view() == (old self).last_view()
+  }
 
 // Returns an empty volume. Its whole image is allocated now.
 pub fn Volume.new(settings: Settings) -> Volume {
@@ -128,7 +132,8 @@ pub fn Volume.settings(self) -> Settings { @disk.settings }
 pub fn Volume.image(self) -> [u8] { @disk.image }
 
 // Returns the pages of the image that differ from when the last update was taken, or else from when
-// the volume was made, opened or recovered. Any page that growing has added since then differs.
+// the volume was made, opened or recovered. If it has been shown an image since, they're the pages
+// that differ from that one. Any page past the earlier image's end differs.
 pub fn Volume.take_update(edit self) -> Update {
   spec before = (old self).last_view()
   spec now = (old self).view()
@@ -151,6 +156,18 @@ pub fn Volume.take_update(edit self) -> Update {
   }
 
   update.of_pages(@disk.image, @hashes, changed)
+}
+
+// Shows the volume the image that's stored, so that its next update has just the pages that differ
+// from that image or lie past its end. The image needn't pass `check`. Only its hashes are kept.
+pub fn Volume.show_stored(edit self, image: [u8]) fails Mismatch {
+  claim succeeds == shown.matches(image, @settings())
+  claim @view() == (old self).view() and @free_blocks() == (old self).free_blocks()
+  claim if succeeds { @last_image() == image }
+
+  stored = shown.settings_of(image, @disk.settings)
+  if stored == @disk.settings { @disk.compare_with(image) }
+  @hashes = Hashes.of(stored, image)
 }
 
 // Gives the volume this many blocks in all. It rebuilds the whole image, and holds both the old and
@@ -366,6 +383,7 @@ fn Volume.need_room(self, more_blocks: Int) fails Problem {
 // owner, which is the hash of its path.
 
 // The image when the last update was taken, or else when the volume was made, opened or recovered.
+// If it has been shown any since, it's the last of those.
 internal spec fn Volume.last_image(self) -> [u8] { @last_view().bytes }
 
 internal spec fn Volume.last_view(self) -> Image { @hashes.view() }

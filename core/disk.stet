@@ -20,7 +20,8 @@ pub type Disk {
   slots_start: Size,
   touched: Touched,
 
-  // The image as it was when the touched pages were last taken, or else when the disk was made.
+  // What the image can differ from only in the touched pages: itself when those were last taken or
+  // the disk was made, unless it has been compared with another since.
   pub readonly taken: ProofOnly<List<u8>>,
 }
   claim @image.size == @settings.image_size() and @slots_start == @settings.slots_start()
@@ -318,6 +319,21 @@ pub fn Disk.take_touched(edit self) -> List<Size> {
   nodes = @touched.take_nodes()
   @taken = proof_only(@image)
   nodes
+}
+
+// Makes the touched pages those that differ from another image.
+pub fn Disk.compare_with(edit self, other: [u8]) {
+  proved require other.size == @image.size
+  claim @settings == old @settings and @image == old @image and @used == old @used
+  claim @taken == other
+
+  var touched = Touched.new(Tree.of(@settings))
+  for page in 0..@settings.page_count() {
+    if @settings.page(@image, page) != @settings.page(other, page) { touched.add(page) }
+  }
+
+  @touched = touched
+  @taken = proof_only(other)
 }
 
 // Marks the pages of some bytes that are about to be written. A tag can lie on two.

@@ -1,6 +1,8 @@
 // Saving over a stored image that the volume's own updates didn't make.
-import pastless { Settings, Update, Volume }
+import pastless { Mismatch, Settings, Update, Volume }
+import sim
 import ./plain
+import ./updates { new_volume, take_pages }
 
 fn offsets(update: Update) -> List<Size> { update.pages().map(page => page.offset) }
 
@@ -13,8 +15,11 @@ test "a tip that's removed after the image was stored whole doesn't stay in it" 
   volume.create("tips/harbor", "kept")
   volume.create("tips/withdrawn", "secret")
   var stored = copy volume.image()
+  is_shown_first = each(true, false)
+  if is_shown_first { volume.show_stored(stored) }
   volume.remove("tips/withdrawn")
   volume.create("tips/new", "new")
+  if not is_shown_first { volume.show_stored(stored) }
 
   update = volume.take_update()
   plain.write_pages(edit stored, update.pages())
@@ -32,6 +37,7 @@ test "nor does one that's undone by going back to a copy or a backup" {
   volume.create("tips/withdrawn", "secret")
   save(edit volume, edit stored)
   volume = earlier
+  volume.show_stored(stored)
   volume.create("tips/new", "new")
 
   update = volume.take_update()
@@ -47,6 +53,75 @@ test "nor does one that's undone by going back to a copy or a backup" {
   plain.write_pages(edit stored, update.pages())
   expect stored == volume.image()
   expect offsets(update) == [0, 57_344, 188_416]
+}
+
+fn nine_blocks_with_a() -> Volume {
+  var volume = Volume.new(Settings { block_count: 9, block_size: 64 })
+  volume.create("a", "one")
+  volume
+}
+
+fn update_over_eight_blocks(deleted: Str) -> Update {
+  var smaller = new_volume(), volume = nine_blocks_with_a()
+  smaller.create("a", "one")
+  smaller.create("b", deleted)
+  var stored = copy smaller.image()
+  expect stored.size == 832
+  volume.show_stored(stored)
+  update = take_pages(edit volume, [0, 192, 256, 704, 768, 832])
+  plain.write_pages(edit stored, update.pages())
+  expect stored == volume.image() and stored.size == 896
+  update
+}
+
+test "the shown image may have fewer blocks, and its contents leave no mark on the update" {
+  expect update_over_eight_blocks("secret").to_bytes()
+    == update_over_eight_blocks("another").to_bytes()
+}
+
+test "it needn't pass the checker, and the last that's shown counts" {
+  var volume = nine_blocks_with_a(), damaged = copy volume.image()
+  damaged[320] = 1
+  expect Volume.open(damaged) fails :differs(320)
+  volume.show_stored(damaged)
+  take_pages(edit volume, [320])
+  take_pages(edit volume, [])
+
+  volume.show_stored(if each(true, false) { damaged } else { copy new_volume().image() })
+  volume.show_stored(nine_blocks_with_a().image())
+  take_pages(edit volume, [])
+}
+
+test "an image with the wrong header or length is refused, and changes nothing" {
+  var volume = nine_blocks_with_a()
+  own = copy volume.image()
+  settings = volume.settings()
+  refused: List<(List<u8>, Mismatch)> = [
+    (Volume.new(Settings { ..settings, block_count: 16 }).image(), :more_blocks(16)),
+    (Volume.new(Settings { ..settings, block_count: 10 }).image(), :more_blocks(10)),
+    (Volume.new(Settings { ..settings, block_size: 32 }).image(), :other_block_size),
+    (Volume.new(Settings { ..settings, salt: [1; 16] }).image(), :other_salt),
+    (own[..895], :wrong_size(896)),
+    (own + [0], :wrong_size(896)),
+    (new_volume().image() + own[832..], :wrong_size(832)),
+    (own.replace("PASTLES1", "PASTLES2"), :bad_header),
+    ([], :bad_header),
+  ]
+
+  for (image, expected) in refused {
+    var actual: Mismatch? = none
+    volume.show_stored(image) catch mismatch { actual = mismatch }
+    expect actual == expected
+  }
+
+  expect volume.image() == own
+  take_pages(edit volume, [256, 768])
+}
+
+test "showing makes no copy of the image" {
+  var volume = Volume.new(Settings { block_count: 256 }), full = copy volume
+  full.create("a", "secret".repeat(170_000))
+  expect sim.bytes_allocated(() => volume.show_stored(full.image())) < full.image().size / 16
 }
 
 type Name = a | b | h
@@ -70,6 +145,7 @@ fn diverge(edit volume: Volume, edit stored: List<u8>, kept: Volume, how: Diverg
 
   // A stored image never shrinks, so a volume from before it grew has to grow too.
   volume.grow(max(volume.settings().block_count, Int(stored.load_le32(12))))
+  volume.show_stored(stored)
 }
 
 test "whatever was stored, a save writes just the pages that differ, and leaves the volume's image" (
