@@ -3,6 +3,7 @@
 import io
 import pastless { DamagedUpdate, Page, Settings, Update, Volume }
 import system { FakeDisk, Rewind }
+import ./faults
 
 with Fs, Disk, FileInfo, FileControl, Rewind = FakeDisk.new()
 
@@ -54,6 +55,10 @@ fn start() -> Volume {
   write(update.pages())
   wipe("desk/update")
   volume
+}
+
+test "no series of faults loses or tears a tip that the written steps have saved" (seed: u16) {
+  faults.expect_no_loss(each(1000, 4096, 5000), seed, start, save)
 }
 
 // Does all of a first save but its wipe.
