@@ -48,12 +48,16 @@ demo/main.stet draws the blocks as two different histories reach the same image.
 A path is names joined by single slashes, such as `tips/harbor`. A file call fails with a `Problem`: `:bad_path`, `:missing`, `:already_exists` or `:full(blocks_short)`. Each call that changes a file returns how many moves of blocks it made, which you may ignore.
 
 ## Saving in place
-Think of the whole image, header and tags included, as pages of the block size. Store it whole once, and [show](#showing-the-stored-image) it to the volume. From then on, save in three steps, and sync each before the next:
-1. Take an update, and store its bytes.
+Think of the whole image, header and tags included, as pages of the block size. Store it whole once, and [show](#showing-the-stored-image) it to the volume. From then on, save in three steps. Here and below, sync each write, cut or rename before the next.
+1. Take an update, store its bytes in an empty draft file, and rename that over the stored update.
 2. Write its pages over the stored image.
-3. Wipe the stored update.
+3. Wipe the stored update: overwrite it with zeros, and then cut it to nothing.
 
-To start again, read the stored update. If its bytes are refused, open the image, since a crash can only spoil them while that's whole. Otherwise recover with it. If the update holds the image's last pages, overwrite as many as it has in a row with zeros, and cut them off the stored image. After a failed sync, space that a file has just gained may keep nothing until then. Then do steps 2 and 3, since `recover` only mends the image in memory. Every update that you take has to be written before the next, which won't repeat its pages.
+**Only ever store an update in an empty file.** Over anything longer, even zeros, it's refused as lengthened, and a crash in step 2 can then leave a tip part old and part new. The rename keeps a start from using an update that isn't yet on the disk.
+
+Every update that you take has to be written before the next, which won't repeat its pages. So if a step fails, drop the volume and start again, as after a crash. To start, wipe the draft, and read the stored update.
+- **If there's none, or its bytes are refused,** open the image, since a crash can only spoil them while that's whole. Then do step 3, which the crash may have cut short.
+- **Otherwise** recover with it. If it holds the image's last pages, overwrite as many as it has in a row with zeros, and cut them off the stored image. After a failed sync, space that a file has just gained may keep nothing until then. Then do steps 2 and 3, since `recover` only mends the image in memory.
 
 This is example/main.stet. Its package.stet has to say `may edit desk`.
 

@@ -1,5 +1,6 @@
 // Follows the written steps of README.md's "Saving in place" and nothing more, as someone might who
-// hadn't read its example. It calls none of the example's code, and must stay that way.
+// hadn't read its example. It calls none of the example's code, and changes only when those words
+// do.
 import io
 import pastless { DamagedUpdate, Page, Settings, Update, Volume }
 import system { FakeDisk, Rewind }
@@ -8,9 +9,10 @@ import ./faults
 with Fs, Disk, FileInfo, FileControl, Rewind = FakeDisk.new()
 
 fn store(update: Update) {
-  file = io.open_to_write("desk/update")
+  file = io.open_to_write("desk/draft")
   file.write_at(0, update.to_bytes())
   file.sync()
+  io.rename("desk/draft", "desk/update")
 }
 
 fn write(pages: [Page]) {
@@ -22,6 +24,8 @@ fn write(pages: [Page]) {
 fn wipe(path: Path) {
   file = io.open_to_write(path)
   file.write_at(0, List.filled(file.size(), u8(0)))
+  file.sync()
+  file.resize(0)
   file.sync()
 }
 
@@ -46,8 +50,11 @@ fn save(edit volume: Volume) {
 }
 
 fn start() -> Volume {
+  wipe("desk/draft")
   update = Update.from_bytes(io.open_to_write("desk/update").read_all()) catch DamagedUpdate(_) {
-    return Volume.open(io.read("desk/image"))
+    volume = Volume.open(io.read("desk/image"))
+    wipe("desk/update")
+    return volume
   }
 
   volume = Volume.recover(io.read("desk/image"), update)
