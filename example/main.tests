@@ -1,7 +1,8 @@
 // Runs the example on a simulated machine.
+import file_details
 import server/scenarios {
-  CommandResult, check_all_or_nothing, check_concurrent, power_loss, read_file_bytes, run_command,
-  set_disk_fault,
+  CommandResult, check_all_or_nothing, check_concurrent, main_host, power_loss, read_file_bytes,
+  run_command, set_disk_fault,
 }
 import system { FakeDisk, Rewind }
 import ./faults
@@ -23,6 +24,16 @@ test "a deleted tip is in none of the files, and the image is as it was before" 
     expect run_command("b").stdout == "a: one\n"
     expect read_file_bytes("desk/image") == before
     expect read_file_bytes("desk/draft") is none and read_file_bytes("desk/update")?.size == 0
+  })
+}
+
+test "only the owner can read the files, even if the folder was already there" with scenarios {
+  with_desk(() => {
+    if each(true, false) { main_host().run_function(() => io.make_folders("desk")) }
+    for command in ["a one", ""] { expect run_command(command).stdout == "a: one\n" }
+    for path in [image_file, draft_file, update_file] {
+      expect main_host().run_function(() => file_details.metadata(path, true)?.mode) == 0o600
+    }
   })
 }
 

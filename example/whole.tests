@@ -1,0 +1,18 @@
+// Runs README.md's first example on a simulated machine, whose umask is 022.
+import file_details
+import server/scenarios { CommandResult, main_host, run_command }
+
+const readme: [u8] = embed "../README.md"
+const source: [u8] = embed "whole.stet"
+
+test "README.md shows this program" {
+  expect readme.contains(source.replace("import pastless", "import newsroom/pastless"))
+}
+
+test "it prints its tip, and only the owner can read the file that it saves" with scenarios {
+  scenarios.run(main, autostart: false, () => {
+    expect run_command("")
+      == CommandResult { stdout: "true\nThe contract was signed before the bids came in.\n" }
+    expect main_host().run_function(() => file_details.metadata("tips.img", true)?.mode) == 0o600
+  })
+}
