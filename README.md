@@ -2,7 +2,7 @@
 
 A file system, as a Stet package, whose image depends only on its settings and on the paths and contents that it has now. Someone who gets the image can't tell from it in what order the files arrived, or what was deleted. The volume is simulated in memory, and you store its image where you like, either whole or [a few pages at a time](#saving-in-place).
 
-Add it with `stet add DIR newsroom/pastless`, where DIR is this folder. The package needs no permissions. This example saves a file, so its own package.stet has to say `may edit tips.img`.
+Add it with `stet add DIR newsroom/pastless`, where DIR is this folder. The package needs no permissions. This is example/whole.stet. It saves a file that only its owner can read, so its own package.stet has to say `may edit tips.img`.
 
 ```stet
 import io
@@ -17,7 +17,7 @@ fn main() {
   volume.remove("tips/withdrawn")
   Console.print("{volume.image() == before}")  // true
 
-  io.save("tips.img", volume.image())
+  io.save_private("tips.img", volume.image())
   reopened = Volume.open(io.read("tips.img"))
   Console.print(reopened.read("tips/harbor").utf8_lossy())
 }
@@ -67,6 +67,7 @@ must wipe memory
 
 import io
 import newsroom/pastless { Settings, Update, Volume }
+import system
 
 const image_file: Path = "desk/image"
 const draft_file: Path = "desk/draft"
@@ -75,6 +76,7 @@ const update_file: Path = "desk/update"
 data TooManyArguments {}
 
 fn main() {
+  system.private_file_modes()
   io.make_private_folders("desk")
   _lock = io.lock("desk/lock")  // Two runs at once would mix their pages.
   var volume = start()

@@ -3,6 +3,7 @@ must wipe memory
 
 import io
 import pastless { Settings, Update, Volume }
+import system
 
 const image_file: Path = "desk/image"
 const draft_file: Path = "desk/draft"
@@ -11,6 +12,7 @@ const update_file: Path = "desk/update"
 data TooManyArguments {}
 
 fn main() {
+  system.private_file_modes()
   io.make_private_folders("desk")
   _lock = io.lock("desk/lock")  // Two runs at once would mix their pages.
   var volume = start()

@@ -10,7 +10,7 @@ fn main() {
   volume.remove("tips/withdrawn")
   Console.print("{volume.image() == before}")  // true
 
-  io.save("tips.img", volume.image())
+  io.save_private("tips.img", volume.image())
   reopened = Volume.open(io.read("tips.img"))
   Console.print(reopened.read("tips/harbor").utf8_lossy())
 }
