@@ -191,6 +191,7 @@ These hold for every volume, whether it was made or opened, with any settings an
 - **Growing loses no file, adds none, and changes no path or contents.** It keeps the block size and the salt, and every added block is free. Only asking for fewer blocks is refused. Asking for fewer, or for the same number, changes nothing.
 - **A grown volume's image is that of a volume made with that many blocks** and given the same files, byte for byte.
 - **Writing each update in turn over the stored image makes it the volume's,** byte for byte. An update has exactly the pages that differ since the last one or were added by growing, each once and by rising offset. Taking it leaves the image as it is.
+- **Writing the next update over a shown image makes it the volume's,** byte for byte, whatever it held. That update has exactly the pages that differ from it or lie past its end, and the two rules below hold for it too. Showing leaves the volume's image as it is. It's refused just if the header or the length isn't what the volume's settings give, with as many blocks or fewer, and then it changes nothing.
 - **An update and its bytes depend only on the new image and on which pages differ,** and not on what those held or on the calls that changed them.
 - **Recovery gives the volume that the update was taken from,** whatever a crash left in the update's pages, even if some of them are missing from the image's end. It refuses an image that's too long, that's missing any other page or part of one, or that differs from that volume's outside the update's pages. Even a forged update can't give a volume that fails the checker.
 - **An update's bytes read back as that update,** and the only bytes that are accepted are some update's, with the right length and checksum.
@@ -205,9 +206,12 @@ It's proved that a file is known by 192 bits of the SHA-256 hash of the salt and
 - **That an update's bytes are in the format below** is tested against the plain model, in the same histories.
 - **That damage to an update's bytes breaks its checksum** is tested, for each bit of two updates. The checksum isn't a signature, so whoever can write the stored update can change the files.
 - **The example of saving in place** is tested with a kill, a power loss and a failing disk at each of its file operations, on a simulated disk. So is saving a grown volume with its functions.
-- **An update's cost, and that growing takes under ten seconds,** are tested by scripts that time them on 1 GiB. The other times and amounts of memory on this page are only measured.
+- **That nothing is lost once a save or a start has succeeded** is tested for that example and for the written steps, with random series of those faults, which also strike during recovery. That's on the simulated disk too, and not a real one.
+- **That only the owner can read the examples' files** is tested.
+- **That showing an image makes no copy of it** is tested, by how much memory it asks for.
+- **The cost of an update and of showing, and that growing takes under ten seconds,** are tested by scripts that time them on 1 GiB. The other times and amounts of memory on this page are only measured.
 - **Which paths are valid** is tested, since the proofs take that rule from the code too.
-- **Which `Problem` or `Damage` a refusal gives,** and the number in it, is tested.
+- **Which `Problem`, `Damage` or `Mismatch` a refusal gives,** and the number in it, is tested.
 - **That few blocks move** is tested, at a half and three quarters full, and so are the counts of moves that calls return.
 - **That `check` notices damage to the image in memory** is tested. It runs the same checker as `open`, but no call can damage a volume, so all that's proved of `check` itself is that it passes.
 
@@ -222,7 +226,7 @@ bench/main.stet measured these on a volume of 1 GiB, in blocks of 4 KiB, with fi
 
 Every block can be used, but the last few percent are slow: one file that takes them all is written in 2.5 s. That grows faster than the number of blocks, to 25 s for 2 million. A check takes 1 to 2 s, and memory for a second image and some 200 bytes a block.
 
-On that volume at half full, adding a 2 KB tip and turning its update into bytes takes 30 µs, and gives 11 KB on average. Making the volume takes 0.1 s. Opening or recovering it takes 1.3 s, of which about 0.6 s is for hashing its pages. A volume keeps 35 bytes of hashes and marks for each page, which adds under 1% to its memory with blocks of 4 KiB, and doubles it with blocks of 32 bytes.
+On that volume at half full, adding a 2 KB tip and turning its update into bytes takes 30 µs, and gives 11 KB on average. Making the volume takes 0.1 s. Opening or recovering it takes 1.3 s, of which about 0.6 s is for hashing its pages. Showing it an image takes 0.7 s, and the next update then costs only as much as what differs, unless that image has fewer blocks. A volume keeps 35 bytes of hashes and marks for each page, which adds under 1% to its memory with blocks of 4 KiB, and doubles it with blocks of 32 bytes.
 
 Those times are for paths that nobody chose to collide. An image with 131,072 that do still opens in 0.2 s, but takes 17 s to list.
 

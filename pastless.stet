@@ -163,7 +163,9 @@ pub fn Volume.take_update(edit self) -> Update {
 pub fn Volume.show_stored(edit self, image: [u8]) fails Mismatch {
   claim succeeds == shown.matches(image, @settings())
   claim @view() == (old self).view() and @free_blocks() == (old self).free_blocks()
-  claim if succeeds { @last_image() == image }
+  claim if succeeds {
+    @last_image() == image and @last_view().settings.salt == @settings().salt
+  }
 
   stored = shown.settings_of(image, @disk.settings)
   if stored == @disk.settings { @disk.compare_with(image) }

@@ -5,7 +5,8 @@ import ./core/image { Image }
 import ./core/tag { Owner }
 import ./core/update { has_byte, has_page, is_from }
 import ./pastless {
-  BlockCount, CannotShrink, Damage, DamagedUpdate, Problem, Settings, Update, Volume, WrongImage,
+  BlockCount, CannotShrink, Damage, DamagedUpdate, Mismatch, Problem, Settings, Update, Volume,
+  WrongImage,
 }
 
 // Two volumes with the same settings, paths and contents are identical byte for byte. They can be
@@ -94,8 +95,8 @@ pub fn grow_like(edit volume: Volume, other: Volume) fails CannotShrink {
   proof volume.is_fixed_by_its_files(other)
 }
 
-// Writing an update over the stored image makes it the volume's. No other call changes
-// `last_image`, so that also holds for the next update, and for each in turn.
+// Writing an update over the stored image makes it the volume's. Only showing an image changes
+// `last_image` otherwise, so that also holds for the next update, and for each in turn.
 pub fn save_in_place(edit volume: Volume, edit stored: List<u8>) {
   spec now = (old volume).view()
   proved require stored == volume.last_image() and never_collide(volume.last_view(), volume.view())
@@ -124,6 +125,34 @@ pub fn save_in_place(edit volume: Volume, edit stored: List<u8>) {
   }
 
   prove has_byte(latest.pages(), now.bytes.size - 1) or old stored.size == now.bytes.size
+}
+
+// Whatever a shown image held, writing the next update over it leaves just the volume's image.
+pub fn show_and_save(edit volume: Volume, edit stored: List<u8>) fails Mismatch {
+  proved require every block_count: BlockCount {
+    settings = Settings { ..volume.settings(), block_count }
+    if settings.image_size() == stored.size {
+      never_collide(Image { settings, bytes: stored }, volume.view())
+    }
+  }
+
+  claim volume.image() == (old volume).image()
+  claim if succeeds { stored == volume.image() }
+
+  volume.show_stored(stored)
+  save_in_place(edit volume, edit stored)
+}
+
+// A volume can be shown the image of any other with its block size and salt, and no more blocks.
+pub fn show_another(edit volume: Volume, other: Volume) fails Mismatch {
+  spec own = (old volume).settings()
+  claim if other.settings().block_size == own.block_size
+      and other.settings().salt == own.salt
+      and other.settings().block_count <= own.block_count {
+    succeeds
+  }
+
+  volume.show_stored(other.image())
 }
 
 // An update has exactly the pages that differ.
@@ -156,7 +185,7 @@ pub fn take_changed_pages(edit volume: Volume) -> Update {
   latest
 }
 
-// Whether a page was added by growing, or holds other bytes than it did.
+// Whether a page is past the earlier image's end, or holds other bytes than it did.
 spec fn differs(before: Image, now: Image, page: Int) -> Bool {
   page >= before.page_count() or now.page(page) != before.page(page)
 }
