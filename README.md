@@ -55,9 +55,9 @@ Think of the whole image, header and tags included, as pages of the block size. 
 
 **Only ever store an update in an empty file.** Over anything longer, even zeros, it's refused as lengthened, and a crash in step 2 can then leave a tip part old and part new. The rename keeps a start from using an update that isn't yet on the disk.
 
-Every update that you take has to be written before the next, which won't repeat its pages. So if a step fails, drop the volume and start again, as after a crash. To start, wipe the draft, and read the stored update.
+Every update that you take has to be written before the next, which won't repeat its pages. So if a step fails, drop the volume and start again, as after a crash. To start, wipe the draft, sync the folder in case a crash came just after the rename, and read the stored update.
 - **If there's none, or its bytes are refused,** open the image, since a crash can only spoil them while that's whole. Then do step 3, which the crash may have cut short.
-- **Otherwise** recover with it. If it holds the image's last pages, overwrite as many as it has in a row with zeros, and cut them off the stored image. After a failed sync, space that a file has just gained may keep nothing until then. Then do steps 2 and 3, since `recover` only mends the image in memory.
+- **Otherwise** recover with it. Going back from the recovered image's last page, find how many in a row the update holds. Overwrite those with zeros in the stored image, and cut them off, since after a failed sync a file's new space may keep nothing until it has been cut off. Then do steps 2 and 3, since `recover` only mends the image in memory.
 
 This is example/main.stet. Its package.stet has to say `may edit desk`.
 
@@ -156,9 +156,9 @@ fn wipe(path: Path, from: Size = 0) {
 ```
 
 ## Showing the stored image
-A volume can't see what's stored, so there's one rule: **before you save, call `volume.show_stored(image)` with the stored image, unless this very volume was loaded from it or shown it, and nothing but each of its own updates has been written there since.** So show it after you store the image whole, go back to a copy of the volume, or open a backup. The example above needn't, since it only saves the volume that it loaded. Without this no call fails, but the update misses pages, and the stored image may keep a deleted tip, lack a new one or not open.
+A volume can't see what's stored, so there's one rule: **before you save, call `volume.show_stored(image)` with the stored image, unless this very volume was loaded from it or shown it, and all of its own updates, and nothing else, have been written there since.** So show it after you store the image whole, go back to a copy of the volume, or open a backup. The example above needn't, since it only saves the volume that it loaded. Without this no call fails, but the update misses pages, and the stored image may keep a deleted tip, lack a new one or not open.
 
-The next update then has exactly the pages that differ from the shown image or lie past its end, and is saved and recovered like any other. You can show it before or after your changes, and if you show several, the last counts. Showing changes no file, keeps no copy, and takes no longer than opening. It doesn't stand in for starting again after a crash or a failed save, since what an image reads back as may not be on the disk then.
+The next update then has exactly the pages that differ from the shown image or lie past its end, and is saved and recovered like any other. You can show it before or after your changes, and if you show several, the last counts. Showing changes no file, keeps no copy, and may take as long as opening. It doesn't stand in for starting again after a crash or a failed save, since what an image reads back as may not be on the disk then.
 
 The image needn't pass the checker, and may have fewer blocks. It's refused, with nothing changed, for a `:bad_header`, a `:wrong_size(size)` for its header, an `:other_block_size`, an `:other_salt` or `:more_blocks(count)` than the volume. So to go back to a backup from before growing, grow it to that count first.
 

@@ -1,4 +1,5 @@
 # Reviews
+The three bugs below have since been fixed, and so have the second review's gaps 2 and 4.
 
 ## 2027-01-08, at 1df849d
 

@@ -1,6 +1,5 @@
 // Follows the written steps of README.md's "Saving in place" and nothing more, as someone might who
-// hadn't read its example. It calls none of the example's code, and changes only when those words
-// do.
+// hadn't read its example. It calls none of the example's code, and only changes with those words.
 import io
 import pastless { DamagedUpdate, Page, Settings, Update, Volume }
 import system { FakeDisk, Rewind }
@@ -51,6 +50,7 @@ fn save(edit volume: Volume) {
 
 fn start() -> Volume {
   wipe("desk/draft")
+  io.sync("desk")
   update = Update.from_bytes(io.open_to_write("desk/update").read_all()) catch DamagedUpdate(_) {
     volume = Volume.open(io.read("desk/image"))
     wipe("desk/update")
