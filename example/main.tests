@@ -37,6 +37,30 @@ test "only the owner can read the files, even if the folder was already there" w
   })
 }
 
+test "a full desk refuses a tip, and no refusal or idle delete changes its image" with scenarios {
+  with_desk(() => {
+    paths = List.filled_by(64, number => "t{number}")
+    for path in paths { expect run_command("{path} x").exit_code == 0 }
+    before = read_file_bytes("desk/image")
+
+    full = run_command("t64 x")
+    expect full.exit_code == 1 and full.stderr.contains("the volume is 1 block short")
+    expect read_file_bytes("desk/image") == before
+
+    listing = paths.sorted().map(path => "{path}: x\n").join("")
+    for command in ["nothing", "/t0"] {
+      expect run_command(command) == CommandResult { stdout: listing }
+      expect read_file_bytes("desk/image") == before
+    }
+
+    for command in ["/t0 x", "t0 x y"] {
+      refused = run_command(command)
+      expect refused.exit_code == 1 and refused.stdout == ""
+      expect read_file_bytes("desk/image") == before
+    }
+  })
+}
+
 test "whatever fails, and wherever, a change is made whole or not at all" with scenarios {
   set_time_limit(120s)
   command = each("c three", "a One", "b")

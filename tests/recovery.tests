@@ -46,6 +46,14 @@ test "so is one that has changed since, is too long, or lacks a page that the up
   }
 }
 
+test "recovering with an old update brings a deleted tip back, as README.md warns" {
+  var volume = new_volume()
+  volume.create("a", "one")
+  kept = volume.take_update()
+  volume.remove("a")
+  expect Volume.recover(volume.image(), kept).read("a") == "one".bytes
+}
+
 test "an image that was cut short is accepted just if the update holds all that's missing" {
   var volume = new_volume()
   volume.create("a", "one")

@@ -1,5 +1,7 @@
 // Saving over a stored image that the volume's own updates didn't make.
+import codec
 import pastless { Mismatch, Settings, Update, Volume }
+import sha256
 import sim
 import ./plain
 import ./updates { new_volume, take_pages }
@@ -115,6 +117,63 @@ test "an image with the wrong header or length is refused, and changes nothing" 
   }
 
   expect volume.image() == own
+  take_pages(edit volume, [256, 768])
+}
+
+fn refusal(edit volume: Volume, image: [u8]) -> Text? {
+  volume.show_stored(image) catch mismatch { return "{mismatch}" }
+  none
+}
+
+test "a shown image with several faults is refused for the first, which the message names" {
+  var volume = Volume.new(Settings { block_count: 9, block_size: 64 })
+  larger = Settings { block_count: 16, block_size: 64 }
+  salted = Settings { ..larger, salt: [1; 16] }
+  foreign = copy Volume.new(Settings { ..salted, block_size: 32 }).image()
+  short = foreign[..foreign.size - 1]
+  expect refusal(edit volume, concat(["Q", short[1..]]))
+    == "the stored image doesn't begin with a volume's header"
+  expect refusal(edit volume, short) == "the stored image should be 1056 bytes long"
+  expect refusal(edit volume, foreign) == "the stored image has another block size"
+  expect refusal(edit volume, Volume.new(salted).image()) == "the stored image has another salt"
+  expect refusal(edit volume, Volume.new(larger).image())
+    == "the stored image has 16 blocks, which is more than the volume"
+}
+
+fn image_with_secret(block_count: Int) -> List<u8> {
+  var volume = Volume.new(Settings { block_count, block_size: 64 })
+  volume.create("a", "one")
+  volume.create("b", "secret")
+  volume.image()
+}
+
+test "growing doesn't undo showing" {
+  var volume = new_volume()
+  volume.create("a", "one")
+  volume.show_stored(image_with_secret(8))
+  volume.grow(9)
+  bytes = take_pages(edit volume, [0, 192, 256, 704, 768, 832]).to_bytes()
+  expect bytes.size == 544 and codec.hex(sha256.sha256(bytes)).starts_with("a0712869ee154904")
+  expect take_pages(edit volume, []).to_bytes().size == 112
+}
+
+test "a backup from before growing can be saved, once it has grown as large as the stored image" {
+  var backup = new_volume()
+  backup.create("a", "one")
+  var volume = Volume.open(backup.image()), stored = image_with_secret(10)
+  expect volume.show_stored(stored) fails :more_blocks(10)
+  volume.grow(10)
+  volume.show_stored(stored)
+  plain.write_pages(edit stored, take_pages(edit volume, [256, 896]).pages())
+  expect stored == volume.image() and stored.size == 1024
+}
+
+test "a refused image doesn't undo showing an earlier one" {
+  var volume = new_volume()
+  volume.create("a", "one")
+  _ = volume.take_update()
+  volume.show_stored(image_with_secret(8))
+  expect volume.show_stored([]) fails :bad_header
   take_pages(edit volume, [256, 768])
 }
 
