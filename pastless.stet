@@ -11,6 +11,7 @@ must not panic
 must terminate
 must be proved
 
+import ./core/baseline { Baseline }
 import ./core/checker
 import ./core/disk { Disk }
 import ./core/file { File }
@@ -61,7 +62,7 @@ CannotShrink is Shown {
   fn text(self) -> Text { "the volume already has more blocks than that" }
 }
 
-pub type Volume { disk: Disk, hashes: Hashes }
+pub type Volume { disk: Disk, baseline: Baseline }
   // Its image is the header and whole files in the one allowed layout, and every other byte is
   // zero.
   claim file.is_intact(@disk)
@@ -69,21 +70,16 @@ pub type Volume { disk: Disk, hashes: Hashes }
     if fails { identical(self, old self) }
   }
 
-  // The hashes are of the image that the next update will be written over. Unless that has fewer
-  // blocks, the disk knows which pages may differ from it.
-  claim @hashes.settings.block_size == @disk.settings.block_size
-  claim @hashes.settings.block_count <= @disk.settings.block_count
-  claim @hashes.view().bytes.size == @hashes.settings.image_size()
-  claim if @hashes.settings == @disk.settings { @hashes.view().bytes == @disk.taken }
+  claim @baseline.suits(@disk)
   claim every pub method except [take_update, show_stored] {
-    @last_view() == (old self).last_view()
+    @baseline_view() == (old self).baseline_view()
   }
 
 // Returns an empty volume. Its whole image is allocated now.
 pub fn Volume.new(settings: Settings) -> Volume {
   claim result.settings() == settings and result.free_blocks() == settings.block_count
   claim every owner: Owner { result.file_of(owner) is none }
-  claim result.last_image() == result.image()
+  claim result.baseline_view().bytes == result.image()
 
   Volume.on(Disk.new(settings))
 }
@@ -91,7 +87,7 @@ pub fn Volume.new(settings: Settings) -> Volume {
 // Returns the volume that has this image, if the image passes `check`.
 pub fn Volume.open(take image: List<u8>) -> Volume fails Damage {
   claim if succeeds {
-    result.image() == old image and result.last_image() == old image
+    result.image() == old image and result.baseline_view().bytes == old image
   }
 
   Volume.on(checker.open(image))
@@ -107,7 +103,7 @@ pub fn Volume.recover(take image: List<u8>, latest: Update) -> Volume fails Wron
       and update.is_named_by(latest, outcome)
       and checker.is_right(outcome))
   claim if succeeds {
-    result.disk.view() == outcome and result.last_image() == outcome.bytes
+    result.disk.view() == outcome and result.baseline_view().bytes == outcome.bytes
   }
 
   hashes = update.apply(latest, edit image) else fail WrongImage {}
@@ -115,7 +111,7 @@ pub fn Volume.recover(take image: List<u8>, latest: Update) -> Volume fails Wron
   // Only a forged update can get this far and be refused.
   disk = checker.open(image) catch _ { fail WrongImage {} }
   if disk.settings != hashes.settings { fail WrongImage {} }
-  Volume { disk, hashes }
+  Volume { disk, baseline: Baseline.new(hashes) }
 }
 
 // Rebuilds the volume's files in a fresh image, and fails unless that's the same byte for byte.
@@ -135,27 +131,16 @@ pub fn Volume.image(self) -> [u8] { @disk.image }
 // the volume was made, opened or recovered. If it has been shown an image since, they're the pages
 // that differ from that one. Any page past the earlier image's end differs.
 pub fn Volume.take_update(edit self) -> Update {
-  spec before = (old self).last_view()
+  spec before = (old self).baseline_view()
   spec now = (old self).view()
-  claim @disk.view() == now and @last_view() == now and update.is_from(result, now)
+  claim @disk.view() == now and @baseline_view() == now and update.is_from(result, now)
   claim every page in 0..now.page_count() {
     update.has_page(result.pages(), page * now.settings.block_size)
       == (page >= before.page_count() or hash_at(now, page) != hash_at(before, page))
   }
 
-  touched = @disk.take_touched()
-  changed = if @hashes.settings == @disk.settings {
-    @hashes.refresh(@disk.image, touched)
-  } else {
-    @hashes.rehash(@disk.settings, @disk.image)
-  }
-
-  prove every page in 0..now.page_count() {
-    changed.has(page)
-      == (page >= before.page_count() or hash_at(now, page) != hash_at(before, page))
-  }
-
-  update.of_pages(@disk.image, @hashes, changed)
+  changed = @baseline.catch_up(edit @disk)
+  update.of_pages(@disk.image, @baseline.hashes, changed)
 }
 
 // Shows the volume the image that's stored, so that its next update has just the pages that differ
@@ -164,12 +149,11 @@ pub fn Volume.show_stored(edit self, image: [u8]) fails Mismatch {
   claim succeeds == shown.matches(image, @settings())
   claim @view() == (old self).view() and @free_blocks() == (old self).free_blocks()
   claim if succeeds {
-    @last_image() == image and @last_view().settings.salt == @settings().salt
+    @baseline_view().bytes == image and @baseline_view().settings.salt == @settings().salt
   }
 
   stored = shown.settings_of(image, @disk.settings)
-  if stored == @disk.settings { @disk.compare_with(image) }
-  @hashes = Hashes.of(stored, image)
+  @baseline.reset_to(stored, image, edit @disk)
 }
 
 // Gives the volume this many blocks in all. It rebuilds the whole image, and holds both the old and
@@ -338,11 +322,11 @@ pub fn Volume.remove(edit self, path: Str) -> ignorable Moves fails Problem {
 }
 
 fn Volume.on(take disk: Disk) -> Volume {
-  proved require file.is_intact(disk) and disk.taken == disk.image
+  proved require file.is_intact(disk) and disk.marked_against == disk.image
   claim identical(result.disk, old disk)
 
-  hashes = Hashes.of(disk.settings, disk.image)
-  Volume { disk, hashes }
+  baseline = Baseline.new(Hashes.of(disk.settings, disk.image))
+  Volume { disk, baseline }
 }
 
 fn Volume.lookup(self, path: Str) -> File? fails Problem {
@@ -384,11 +368,8 @@ fn Volume.need_room(self, more_blocks: Int) fails Problem {
 // The claims above are written in these terms, which are never compiled. A file is known by its
 // owner, which is the hash of its path.
 
-// The image when the last update was taken, or else when the volume was made, opened or recovered.
-// If it has been shown any since, it's the last of those.
-internal spec fn Volume.last_image(self) -> [u8] { @last_view().bytes }
-
-internal spec fn Volume.last_view(self) -> Image { @hashes.view() }
+// The image that the next update is measured from.
+internal spec fn Volume.baseline_view(self) -> Image { @baseline.view() }
 
 internal spec fn Volume.view(self) -> Image { @disk.view() }
 

@@ -96,13 +96,14 @@ pub fn grow_like(edit volume: Volume, other: Volume) fails CannotShrink {
 }
 
 // Writing an update over the stored image makes it the volume's. Only showing an image changes
-// `last_image` otherwise, so that also holds for the next update, and for each in turn.
+// the baseline otherwise, so that also holds for the next update, and for each in turn.
 pub fn save_in_place(edit volume: Volume, edit stored: List<u8>) {
   spec now = (old volume).view()
-  proved require stored == volume.last_image() and never_collide(volume.last_view(), volume.view())
+  proved require stored == volume.baseline_view().bytes
+    and never_collide(volume.baseline_view(), volume.view())
   claim stored == (old volume).image()
     and stored == volume.image()
-    and stored == volume.last_image()
+    and stored == volume.baseline_view().bytes
 
   latest = take_changed_pages(edit volume)
   for done, page in latest.pages() {
@@ -157,11 +158,11 @@ pub fn show_another(edit volume: Volume, other: Volume) fails Mismatch {
 
 // An update has exactly the pages that differ.
 pub fn take_changed_pages(edit volume: Volume) -> Update {
-  spec before = (old volume).last_view()
+  spec before = (old volume).baseline_view()
   spec now = (old volume).view()
   spec page_size = now.settings.block_size
-  proved require never_collide(volume.last_view(), volume.view())
-  claim volume.view() == now and volume.last_view() == now and is_from(result, now)
+  proved require never_collide(volume.baseline_view(), volume.view())
+  claim volume.view() == now and volume.baseline_view() == now and is_from(result, now)
   claim every page in 0..now.page_count() {
     has_page(result.pages(), page * page_size) == differs(before, now, page)
   }
@@ -194,9 +195,10 @@ spec fn differs(before: Image, now: Image, page: Int) -> Bool {
 // updates are the same byte for byte, whatever those pages held and whatever calls changed them.
 pub fn take_both(edit a: Volume, edit b: Volume) -> (Update, Update) {
   proved require a.view() == b.view()
-  proved require never_collide(a.last_view(), a.view()) and never_collide(b.last_view(), b.view())
+  proved require never_collide(a.baseline_view(), a.view())
+    and never_collide(b.baseline_view(), b.view())
   proved require every page in 0..a.view().page_count() {
-    differs(a.last_view(), a.view(), page) == differs(b.last_view(), b.view(), page)
+    differs(a.baseline_view(), a.view(), page) == differs(b.baseline_view(), b.view(), page)
   }
 
   claim result.0 == result.1 and result.0.to_bytes() == result.1.to_bytes()
@@ -212,7 +214,7 @@ pub fn take_both(edit a: Volume, edit b: Volume) -> (Update, Update) {
 // volume that the update was taken from.
 pub fn crash_and_recover(edit volume: Volume, crashed: [u8]) -> Volume
     fails DamagedUpdate | WrongImage {
-  spec before = (old volume).last_view()
+  spec before = (old volume).baseline_view()
   spec now = (old volume).view()
   spec page_size = now.settings.block_size
   proved require never_collide(before, now) and crashed.size <= now.bytes.size
@@ -221,7 +223,7 @@ pub fn crash_and_recover(edit volume: Volume, crashed: [u8]) -> Volume
       or (at < crashed.size and crashed.get(at) == before.bytes.get(at))
   }
 
-  claim succeeds and result.view() == now and result.last_view() == now
+  claim succeeds and result.view() == now and result.baseline_view() == now
 
   latest = take_changed_pages(edit volume)
   proof update.mends(latest, now, crashed)

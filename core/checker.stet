@@ -35,7 +35,7 @@ data Found { tag: Tag, slot: Size }
 
 pub fn open(take image: List<u8>) -> Disk fails Damage {
   claim if succeeds { file.is_intact(result) and result.image == old image }
-  claim if succeeds { result.taken == old image }
+  claim if succeeds { result.marked_against == old image }
   claim every written: Settings {
     if is_right(Image { settings: written, bytes: old image }) {
       succeeds and result.settings == written

@@ -20,14 +20,14 @@ pub type Disk {
   slots_start: Size,
   touched: Touched,
 
-  // What the image can differ from only in the touched pages: itself when those were last taken or
-  // the disk was made, unless it has been compared with another since.
-  pub readonly taken: ProofOnly<List<u8>>,
+  // The image differs from this one only in the touched pages. In a volume it's the baseline,
+  // unless that has fewer blocks.
+  pub readonly marked_against: ProofOnly<List<u8>>,
 }
   claim @image.size == @settings.image_size() and @slots_start == @settings.slots_start()
   claim @used <= @settings.block_count
   claim @touched.tree == Tree.of(@settings)
-  claim has_every_change(@touched, @settings.block_size, @taken, @image)
+  claim has_every_change(@touched, @settings.block_size, @marked_against, @image)
 
 spec fn has_every_change(
   touched: Touched,
@@ -54,7 +54,7 @@ pub data Placement { slot: Size, moves: Size }
 
 pub fn Disk.new(settings: Settings) -> Disk {
   claim result.settings == settings and result.used == 0 and result.is_sound()
-  claim result.taken == result.image
+  claim result.marked_against == result.image
   claim every tag: Tag { not result.view().has(tag) }
 
   var image = List.filled(settings.image_size(), u8(0))
@@ -67,7 +67,7 @@ pub fn Disk.new(settings: Settings) -> Disk {
     used: 0,
     slots_start: settings.slots_start(),
     touched,
-    taken: proof_only(image),
+    marked_against: proof_only(image),
   }
 }
 
@@ -76,7 +76,7 @@ pub fn Disk.new(settings: Settings) -> Disk {
 pub fn Disk.unchecked(settings: Settings, take image: List<u8>) -> Disk {
   require image.size == settings.image_size()
   claim result.settings == settings and result.image == old image
-  claim result.used == result.view().used() and result.taken == result.image
+  claim result.used == result.view().used() and result.marked_against == result.image
 
   touched = Touched.new(Tree.of(settings))
   var disk = Disk {
@@ -85,7 +85,7 @@ pub fn Disk.unchecked(settings: Settings, take image: List<u8>) -> Disk {
     used: 0,
     slots_start: settings.slots_start(),
     touched,
-    taken: proof_only(image),
+    marked_against: proof_only(image),
   }
 
   for slot in 0..settings.block_count {
@@ -306,26 +306,26 @@ pub fn Disk.erase_from(edit self, slot: Size, offset: Size) {
   proof @view().only_slot_changed((old self).view(), slot)
 }
 
-// Returns the pages that have been written to since the last call, and the nodes above them,
-// highest number first.
+// Clears the marks, and returns the pages that had one and the nodes above them, highest number
+// first.
 pub fn Disk.take_touched(edit self) -> List<Size> {
-  spec before = Image { settings: old @settings, bytes: old @taken }
+  spec before = Image { settings: old @settings, bytes: old @marked_against }
   claim @settings == old @settings and @image == old @image and @used == old @used
-  claim @taken == @image and Tree.of(@settings).are_branches(result)
+  claim @marked_against == @image and Tree.of(@settings).are_branches(result)
   claim every page in 0..@settings.page_count() {
     result.has(page) or @view().page(page) == before.page(page)
   }
 
   nodes = @touched.take_nodes()
-  @taken = proof_only(@image)
+  @marked_against = proof_only(@image)
   nodes
 }
 
-// Makes the touched pages those that differ from another image.
-pub fn Disk.compare_with(edit self, other: [u8]) {
+// Replaces the marks, so that the touched pages are just those that differ from another image.
+pub fn Disk.reset_marks_against(edit self, other: [u8]) {
   proved require other.size == @image.size
   claim @settings == old @settings and @image == old @image and @used == old @used
-  claim @taken == other
+  claim @marked_against == other
 
   var touched = Touched.new(Tree.of(@settings))
   for page in 0..@settings.page_count() {
@@ -333,7 +333,7 @@ pub fn Disk.compare_with(edit self, other: [u8]) {
   }
 
   @touched = touched
-  @taken = proof_only(other)
+  @marked_against = proof_only(other)
 }
 
 // Marks the pages of some bytes that are about to be written. A tag can lie on two.

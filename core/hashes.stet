@@ -59,9 +59,9 @@ pub fn Hashes.root(self) -> Digest {
   @nodes[Tree.of(@settings).root()]
 }
 
-// Catches up with an image, and returns the pages that differ, in rising order. `touched` has every
-// node that may be out of date, highest number first.
-pub fn Hashes.refresh(edit self, image: [u8], touched: [Size]) -> List<Size> {
+// Catches up with an image of the same size, and returns the pages that differ, in rising order.
+// `touched` has every node that may be out of date, highest number first.
+pub fn Hashes.refresh_touched(edit self, image: [u8], touched: [Size]) -> List<Size> {
   spec before = (old self).view()
   spec after = Image { settings: before.settings, bytes: image }
   proved require image.size == @settings.image_size() and Tree.of(@settings).are_branches(touched)
@@ -112,9 +112,9 @@ pub fn Hashes.refresh(edit self, image: [u8], touched: [Size]) -> List<Size> {
   changed
 }
 
-// Catches up with the image of a volume that has grown. Returns the pages that differ or are new,
-// in rising order.
-pub fn Hashes.rehash(edit self, settings: Settings, image: [u8]) -> List<Size> {
+// Catches up with an image of any size, by hashing all of it. Returns the pages that differ or are
+// new, in rising order.
+pub fn Hashes.refresh_all(edit self, settings: Settings, image: [u8]) -> List<Size> {
   require image.size == settings.image_size()
   spec before = (old self).view()
   spec after = Image { settings, bytes: image }

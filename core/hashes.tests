@@ -28,7 +28,7 @@ test "a refresh finds the pages that differ, and leaves the hashes that a fresh 
     }
 
     pages = List.filled_by<Size>(settings.page_count(), page => page)
-    expect hashes.refresh(image, touched.take_nodes())
+    expect hashes.refresh_touched(image, touched.take_nodes())
       == pages.filter(page => image[page * 32 + 31] != before[page * 32 + 31])
     expect hashes.nodes == Hashes.of(settings, image).nodes
   }
