@@ -20,7 +20,7 @@ import ./core/hashes { Hashes, hash_at }
 import ./core/image { Image }
 import ./core/record { Entry, entry_of, overwritten, resized }
 import ./core/settings
-import ./core/shown
+import ./core/stored_image
 import ./core/tag { Owner }
 import ./core/update
 
@@ -35,7 +35,7 @@ pub type Update = update.Update
 pub type Page = update.Page
 pub type DamagedUpdate = update.DamagedUpdate
 pub type WrongImage = update.WrongImage
-pub type Mismatch = shown.Mismatch
+pub type Mismatch = stored_image.Mismatch
 
 // No problem holds a path, so that logging one can't record who wrote, and when.
 pub type Problem =
@@ -146,13 +146,13 @@ pub fn Volume.take_update(edit self) -> Update {
 // Shows the volume the image that's stored, so that its next update has just the pages that differ
 // from that image or lie past its end. The image needn't pass `check`. Only its hashes are kept.
 pub fn Volume.show_stored(edit self, image: [u8]) fails Mismatch {
-  claim succeeds == shown.matches(image, @settings())
+  claim succeeds == stored_image.matches(image, @settings())
   claim @view() == (old self).view() and @free_blocks() == (old self).free_blocks()
   claim if succeeds {
     @baseline_view().bytes == image and @baseline_view().settings.salt == @settings().salt
   }
 
-  stored = shown.settings_of(image, @disk.settings)
+  stored = stored_image.settings_of(image, @disk.settings)
   @baseline.reset_to(stored, image, edit @disk)
 }
 
@@ -286,15 +286,15 @@ pub fn Volume.resize(edit self, path: Str, size: Size) -> ignorable Moves fails 
 pub fn Volume.rename(edit self, from: Str, to: Str) -> ignorable Moves fails Problem {
   spec was = old self
   spec moved = Entry { path: to.bytes, contents: was.contents(from) }
-  spec growth = record.blocks_for(was.settings(), moved.end()) - was.blocks_at(from)
+  spec extra_blocks = record.blocks_for(was.settings(), moved.end()) - was.blocks_at(from)
   claim succeeds
     == (was.is_file(from)
       and file.is_path(to)
       and not was.is_file(to)
-      and growth <= was.free_blocks())
+      and extra_blocks <= was.free_blocks())
   claim if succeeds {
     @settings() == was.settings()
-      and @free_blocks() == was.free_blocks() - growth
+      and @free_blocks() == was.free_blocks() - extra_blocks
       and @file_at(from) is none
       and @file_at(to) == moved
       and every other: Owner {
@@ -341,13 +341,13 @@ fn Volume.resize_and_write(edit self, found: File, size: Int, offset: Size, byte
   spec before = (old self).disk
   spec was = found.entry(before)
   spec entry = Entry { ..was, contents: overwritten(resized(was.contents, size), offset, bytes) }
-  spec growth =
+  spec extra_blocks =
     record.blocks_for(before.settings, entry.end()) - record.blocks_for(before.settings, was.end())
   proved require found.is_on(@disk) and offset + bytes.size <= size <= 1 << 57
-  claim succeeds == (growth <= before.free())
+  claim succeeds == (extra_blocks <= before.free())
   claim if succeeds {
     record.sets_only(before.view(), @disk.view(), found.owner, entry)
-      and @disk.used == before.used + growth
+      and @disk.used == before.used + extra_blocks
   } else {
     identical(self, old self)
   }

@@ -1,4 +1,4 @@
-// Checks that an image has no past: it recovers the files, rebuilds them, and compares every byte.
+// Checks that an image has no past: it finds the files, rebuilds them, and compares every byte.
 // The image may have come from anywhere, so nothing in it is trusted.
 import ./disk { Disk }
 import ./file { path_start }
@@ -58,7 +58,7 @@ pub fn open(take image: List<u8>) -> Disk fails Damage {
 pub fn compare_with_rebuild(disk: Disk) fails Damage {
   claim succeeds == is_right(disk.view())
 
-  rebuilt = rebuild.image_of(disk.settings, recover(disk))
+  rebuilt = rebuild.image_of(disk.settings, find_files(disk))
   prove if is_right(disk.view()) { disk.image == rebuilt } by {
     record.same_files_same_bytes(disk.view(), Image { settings: disk.settings, bytes: rebuilt })
   }
@@ -67,7 +67,7 @@ pub fn compare_with_rebuild(disk: Disk) fails Damage {
 }
 
 // Finds the files by reading every tag, so it doesn't depend on where their blocks are.
-pub fn recover(disk: Disk) -> List<Document> fails Damage {
+pub fn find_files(disk: Disk) -> List<Document> fails Damage {
   claim if succeeds { rebuild.can_be_stored(disk.settings, result) }
   claim if is_right(disk.view()) { succeeds and rebuild.are_files_of(disk.view(), result) }
 
@@ -89,7 +89,7 @@ pub fn recover(disk: Disk) -> List<Document> fails Damage {
       run_is_whole_file(disk, blocks, owned)
     }
 
-    document = recover_file(disk, owned) else fail Damage.broken_file(stray_slot(disk, owned))
+    document = assemble_file(disk, owned) else fail Damage.broken_file(stray_slot(disk, owned))
     documents.push(document)
   }
 
@@ -127,7 +127,7 @@ fn sorted_blocks(disk: Disk) -> List<Found> {
 
 // Takes all the blocks that have one owner, in order, and returns none unless they make up its
 // file.
-fn recover_file(disk: Disk, blocks: [Found]) -> Document? {
+fn assemble_file(disk: Disk, blocks: [Found]) -> Document? {
   proved require 0 < blocks.size <= disk.settings.block_count
   proved require every block in blocks { is_on(disk, block) }
   claim if result is some(document) { is_made_of(disk, document, blocks) }
@@ -161,7 +161,7 @@ fn recover_file(disk: Disk, blocks: [Found]) -> Document? {
   Document { path, pieces: record_pieces(disk, blocks, path_start + path_size, size) }
 }
 
-// Takes the blocks that `recover_file` refused. They may be a whole file and some leftovers, so
+// Takes the blocks that `assemble_file` refused. They may be a whole file and some leftovers, so
 // this returns the slot of one that such a file wouldn't need.
 fn stray_slot(disk: Disk, blocks: [Found]) -> Size {
   proved require blocks.size > 0

@@ -180,10 +180,11 @@ pub fn File.resize(edit self, edit disk: Disk, size: Size) -> Moves {
   spec before = (old disk).view()
   spec was = (old self).entry(old disk)
   spec entry = Entry { ..was, contents: record.resized(was.contents, size) }
-  spec growth = blocks_for(before.settings, entry.end()) - blocks_for(before.settings, was.end())
-  proved require @is_on(disk) and growth <= disk.free()
+  spec extra_blocks =
+    blocks_for(before.settings, entry.end()) - blocks_for(before.settings, was.end())
+  proved require @is_on(disk) and extra_blocks <= disk.free()
   claim self == File { ..old self, size } and @is_on(disk)
-  claim sets_only(before, disk.view(), @owner, entry) and disk.used == old disk.used + growth
+  claim sets_only(before, disk.view(), @owner, entry) and disk.used == old disk.used + extra_blocks
 
   proof record.is_stored(before, @owner)
   proof @fits(disk)

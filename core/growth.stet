@@ -20,7 +20,7 @@ pub fn grown(disk: Disk, block_count: BlockCount) -> Disk {
   }
 
   settings = Settings { ..disk.settings, block_count }
-  documents = checker.recover(disk) catch _ { panic("an intact disk has only whole files") }
+  documents = checker.find_files(disk) catch _ { panic("an intact disk has only whole files") }
   image = rebuild.image_of(settings, documents)
   proof record.same_files_same_room(disk.view(), Image { settings, bytes: image })
   Disk.unchecked(settings, image)
