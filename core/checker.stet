@@ -48,8 +48,13 @@ pub fn open(take image: List<u8>) -> Disk fails Damage {
     }
   }
 
-  settings = Settings.from_header(image) else fail :bad_header
-  if image.size != settings.image_size() { fail :wrong_size(settings.image_size()) }
+  settings = Settings.from_image(image) catch bad {
+    fail match bad {
+      :header => :bad_header
+      :size(size) => :wrong_size(size)
+    }
+  }
+
   disk = Disk.unchecked(settings, image)
   compare_with_rebuild(disk)
   disk

@@ -25,6 +25,11 @@ pub data Settings {
   salt: [u8; 16] = [0; 16],
 }
 
+// Why some bytes can't be an image, whatever their slots hold.
+internal type BadShape =
+  | header
+  | size(Size)  // It holds the size that the header calls for.
+
 pub fn Settings.image_size(self) -> Size { @slots_start() + @block_count * @block_size }
 
 internal fn Settings.slots_start(self) -> Size {
@@ -64,4 +69,15 @@ internal fn Settings.from_header(image: [u8]) -> Settings? {
     block_count: try BlockCount.of(image.load_le32(12)),
     salt,
   }
+}
+
+// Returns the settings in an image's header, if the image is as long as they call for.
+internal fn Settings.from_image(image: [u8]) -> Settings fails BadShape {
+  claim succeeds
+    == (Settings.from_header(image) is some(found) and image.size == found.image_size())
+  claim if succeeds { Settings.from_header(image) == result }
+
+  settings = Settings.from_header(image) else fail :header
+  if image.size != settings.image_size() { fail :size(settings.image_size()) }
+  settings
 }

@@ -28,8 +28,13 @@ pub fn settings_of(image: [u8], own: Settings) -> Settings fails Mismatch {
       and image.size == result.image_size()
   }
 
-  stored = Settings.from_header(image) else fail :bad_header
-  if image.size != stored.image_size() { fail :wrong_size(stored.image_size()) }
+  stored = Settings.from_image(image) catch bad {
+    fail match bad {
+      :header => :bad_header
+      :size(size) => :wrong_size(size)
+    }
+  }
+
   if stored.block_size != own.block_size { fail :other_block_size }
   if stored.salt != own.salt { fail :other_salt }
   if stored.block_count > own.block_count { fail :more_blocks(stored.block_count) }
