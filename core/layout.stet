@@ -76,6 +76,8 @@ pub proof fn has_no_tag_twice(tags: [Tag], slot_count: BlockCount) {
   }
 }
 
+// Of two different blocks exactly one wins, and any block beats a vacant slot. Winning is
+// transitive, so any number that want a slot have one winner, in whatever order they meet.
 pub proof fn is_strict_order() {
   claim every a: Tag {
     not beats(a, a) and not beats(vacant, a) and (a == vacant or beats(a, vacant))

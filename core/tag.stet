@@ -79,15 +79,3 @@ pub proof fn one_encoding(a: [u8], b: [u8]) {
   require a.size == tag_size, b.size == tag_size, Tag.load(a) == Tag.load(b)
   claim a == b
 }
-
-// Of two different blocks, exactly one wins, and the same one whichever is asked.
-pub proof fn one_block_wins(a: Tag, b: Tag) {
-  claim if a == b { not a.outranks(b) } else { a.outranks(b) != b.outranks(a) }
-}
-
-// So any number of blocks that want a slot have one winner, in whatever order they meet.
-pub proof fn winning_is_transitive(a: Tag, b: Tag, c: Tag) {
-  claim if a.outranks(b) and b.outranks(c) { a.outranks(c) }
-}
-
-pub proof fn vacant_always_loses(tag: Tag) { claim tag.outranks(vacant) == (tag != vacant) }
