@@ -80,6 +80,7 @@ test "so is the first, which stores the whole image" with scenarios {
 // Grows the volume if it's given an argument, and prints its size and its tips.
 fn grow_desk() {
   io.make_private_folders("desk")
+  if not io.exists(image_file) { store_empty_image() }
   var volume = start()
   if not volume.has("a") { volume.create("a", "one") }
   if not Env.args().is_empty() { volume.grow(66) }
