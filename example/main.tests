@@ -73,45 +73,19 @@ test "whatever fails, and wherever, a change is made whole or not at all" with s
   })
 }
 
-test "so is the first, which stores the whole image" with scenarios {
+test "whatever fails in the first run, its tip is stored whole or not at all" with scenarios {
   with_desk(() => check_all_or_nothing("a one", reads: [""]))
 }
 
-// Grows the volume if it's given an argument, and prints its size and its tips.
-fn grow_desk() {
+// The example never grows, so this program uses its functions on a volume that does. `grow COUNT`
+// grows it, and `PATH TEXT` stores a tip. It prints the block count and the tips.
+fn use_growing_desk() {
   io.make_private_folders("desk")
   if not io.exists(image_file) { store_empty_image() }
   var volume = start()
-  if not volume.has("a") { volume.create("a", "one") }
-  if not Env.args().is_empty() { volume.grow(66) }
-  save(edit volume)
-  Console.print("{volume.settings().block_count}: {volume.read("a").utf8_lossy()}")
-}
-
-fn growing_main() -> u8 {
-  grow_desk() catch _ { return 1 }
-  0
-}
-
-test "so is growing, which the same steps save by lengthening the image" with scenarios {
-  set_time_limit(120s)
-  scenarios.run(growing_main, autostart: false, () => {
-    expect run_command("").stdout == "64: one\n"
-    check_all_or_nothing("grow", reads: [""])
-  })
-}
-
-// `PATH TEXT` stores a tip and `grow` doubles the first size. It prints the size and the tips.
-fn use_desk() {
-  io.make_private_folders("desk")
-  if not io.exists(image_file) {
-    io.save(image_file, Volume.new(Settings { block_count: 64 }).image())
-  }
-
-  var volume = start()
   match Env.args().map(arg => "{arg}") {
+    ["grow", count] => volume.grow(count.to_int() else panic("the tests give a number"))
     [path, text] => _ = volume.write(path, text)
-    ["grow"] => volume.grow(128)
     else => {}
   }
 
@@ -120,17 +94,44 @@ fn use_desk() {
   Console.print("{volume.settings().block_count}: {tips.join(" ")}")
 }
 
-fn doubling_main() -> u8 {
-  use_desk() catch e { return io.report(1, "{e}") }
+fn growing_main() -> u8 {
+  use_growing_desk() catch e { return io.report(1, "{e}") }
   0
 }
 
+fn with_growing_desk(scene: fn()) { scenarios.run(growing_main, autostart: false, scene) }
+
+// A salt of zeros fixes the tips' slots. In 128 blocks, `a` is in the part that growing added.
+fn store_unsalted_image() {
+  main_host().run_function(() => {
+    io.make_private_folders("desk")
+    io.save(image_file, Volume.new(Settings { block_count: 64 }).image())
+  })
+}
+
+test "whatever fails, and wherever, a volume grows whole or not at all" with scenarios {
+  set_time_limit(120s)
+  with_growing_desk(() => {
+    expect run_command("a one").stdout == "64: a=one\n"
+    check_all_or_nothing("grow 66", reads: [""])
+  })
+}
+
+// A run syncs once for its folder, 7 times to start, 4 times to store its update and once to open
+// the image. The next is `image.sync()` in `write_pages`.
+const syncs_before_image_sync = 13
+
 test "a tip outlasts a failed sync of the grown image, a start and a power loss" with scenarios {
-  scenarios.run(doubling_main, autostart: false, () => {
+  with_growing_desk(() => {
+    store_unsalted_image()
     expect run_command("a one") == CommandResult { stdout: "64: a=one\n" }
-    set_disk_fault(:error_after(13))
-    failed = run_command("grow")
+    set_disk_fault(:error_after(syncs_before_image_sync))
+    failed = run_command("grow 128")
     expect failed.exit_code == 1 and failed.stderr.contains("desk/image")
+
+    // The pages were written first, so the fault didn't come as the image was opened.
+    expect read_file_bytes("desk/image")?.size == Settings { block_count: 128 }.image_size()
+
     set_disk_fault(:ok)
     expect run_command("") == CommandResult { stdout: "128: a=one\n" }
     power_loss()
@@ -140,16 +141,17 @@ test "a tip outlasts a failed sync of the grown image, a start and a power loss"
 
 test "eight tips outlast any fault in growing, another try and a power loss" with scenarios {
   set_time_limit(120s)
-  scenarios.run(doubling_main, autostart: false, () => {
+  with_growing_desk(() => {
+    store_unsalted_image()
     for number in 0..8 { expect run_command("t{number} tip{number}").exit_code == 0 }
     tips = List.filled_by(8, number => "t{number}=tip{number}").join(" ")
     small = CommandResult { stdout: "64: {tips}\n" }
     large = CommandResult { stdout: "128: {tips}\n" }
 
-    grown = simulate(() => run_command("grow"))
+    grown = simulate(() => run_command("grow 128"))
     next = run_command("")
     expect next == large or (next == small and grown.exit_code != 0)
-    expect run_command("grow") == large
+    expect run_command("grow 128") == large
     power_loss()
     expect run_command("") == large
   })
