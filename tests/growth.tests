@@ -1,17 +1,10 @@
 // Growing a volume, and saving it in place afterward.
 import pastless { CannotShrink, Settings, Update, Volume, WrongImage }
+import ./helpers { a_and_h, just_a, new_volume, take_pages }
 import ./plain
-import ./updates { new_volume, take_pages }
 
 fn slot(volume: Volume, index: Size) -> [u8] {
   volume.image()[volume.image().size - (volume.settings().block_count - index) * 64..][..64]
-}
-
-fn with_a_and_h(block_count: Int) -> Volume {
-  var volume = Volume.new(Settings { block_count, block_size: 64 })
-  volume.create("a", "one")
-  volume.create("h", "two")
-  volume
 }
 
 test "an empty volume grows into a new one of that size, and keeps its other settings" {
@@ -24,10 +17,10 @@ test "an empty volume grows into a new one of that size, and keeps its other set
 }
 
 test "files move to the slots that they'd have in the larger volume" {
-  var volume = with_a_and_h(8)
+  var volume = new_volume(8, a_and_h)
   expect slot(volume, 7).contains("aone") and slot(volume, 6).contains("htwo")
   volume.grow(16)
-  expect volume.image().size == 1600 and volume.image() == with_a_and_h(16).image()
+  expect volume.image().size == 1600 and volume.image() == new_volume(16, a_and_h).image()
   expect slot(volume, 13).contains("aone") and slot(volume, 12).contains("htwo")
   expect volume.read("a") == "one".bytes and volume.read("h") == "two".bytes
   expect volume.free_blocks() == 14
@@ -37,7 +30,7 @@ test "files move to the slots that they'd have in the larger volume" {
 
 test "a full volume grows, and the added blocks are free at once" {
   contents = List.filled_by(495, at => u8(at % 255 + 1))
-  var volume = new_volume()
+  var volume = new_volume(8)
   volume.create("a", contents)
   expect volume.free_blocks() == 0
   expect volume.create("c", "x".repeat(100)) fails :full(2)
@@ -50,7 +43,7 @@ test "a full volume grows, and the added blocks are free at once" {
 }
 
 test "the sizes that a volume had on the way leave no mark" {
-  var volume = new_volume()
+  var volume = new_volume(8)
   volume.create("h", "two")
   volume.create("b", "gone")
   volume.create("a", "one")
@@ -58,12 +51,11 @@ test "the sizes that a volume had on the way leave no mark" {
   volume.remove("b")
   volume.grow(12)
   volume.grow(16)
-  expect volume.image() == with_a_and_h(16).image()
+  expect volume.image() == new_volume(16, a_and_h).image()
 }
 
 test "the same count does nothing, and a smaller one is refused though the files would fit" {
-  var volume = new_volume()
-  volume.create("a", "one")
+  var volume = new_volume(8, just_a)
   before = copy volume.image()
   count = each(8, 7, 1)
   if count == 8 { volume.grow(count) } else { expect volume.grow(count) fails CannotShrink {} }
@@ -73,14 +65,14 @@ test "the same count does nothing, and a smaller one is refused though the files
 }
 
 test "the next update has the pages that differ, and every added page, even one of zeros" {
-  var volume = new_volume()
+  var volume = new_volume(8)
   volume.grow(10)
   take_pages(edit volume, [0, 832, 896, 960])
   take_pages(edit volume, [])
 }
 
 test "it's measured from the last update, whatever sizes and files came and went since" {
-  var direct = with_a_and_h(8)
+  var direct = new_volume(8, a_and_h)
   _ = direct.take_update()
   var winding = copy direct, stored = copy direct.image()
   direct.grow(16)
@@ -99,7 +91,7 @@ test "it's measured from the last update, whatever sizes and files came and went
 }
 
 test "a save that grows the image is recovered at any length that a crash could leave" {
-  var volume = with_a_and_h(8)
+  var volume = new_volume(8, a_and_h)
   earlier = volume.take_update()
   var stored = copy volume.image()
   volume.grow(16)

@@ -1,6 +1,7 @@
 // Runs histories of calls on a volume and on a plain Map, and compares them after every call.
-import pastless { CannotShrink, Problem, Settings, Update, Volume }
+import pastless { CannotShrink, Page, Problem, Settings, Volume }
 import random
+import ./helpers { save_and_check }
 import ./plain { Files }
 
 // There are few paths and little room, so that calls meet the same files and fill the volume.
@@ -81,17 +82,12 @@ fn files_after(settings: Settings, take files: Files, call: Call, step: Int, uni
   files
 }
 
-fn save_in_place(edit volume: Volume, edit stored: List<u8>, edit rng: random.Rng) {
-  update = volume.take_update()
-  expect update.pages() == plain.changed_pages(volume.settings(), stored, volume.image())
-  expect update.to_bytes() == plain.update_bytes(volume.settings(), volume.image(), update.pages())
-  expect Update.from_bytes(update.to_bytes()) == update
-
-  // A crash leaves each page as it was, written, torn or full of garbage.
-  var crashed = copy stored
-  crashed.grow_to(volume.image().size, 0)
-  for page in update.pages() {
-    edit place = crashed[page.offset..][..page.bytes.size]
+// A crash leaves each page as it was, written, torn or full of garbage.
+fn crash_at_random(edit image: List<u8>, pages: [Page], new_size: Size, edit rng: random.Rng) {
+  old_size = image.size
+  image.grow_to(new_size, 0)
+  for page in pages {
+    edit place = image[page.offset..][..page.bytes.size]
     tear = rng.below(page.bytes.size)
     match rng.below(4) {
       0 => {}
@@ -102,14 +98,18 @@ fn save_in_place(edit volume: Volume, edit stored: List<u8>, edit rng: random.Rn
   }
 
   // It may also have stopped anywhere in lengthening the image.
-  if crashed.size > stored.size {
-    crashed.truncate(stored.size + rng.below(crashed.size - stored.size + 1))
+  if new_size > old_size {
+    image.truncate(old_size + rng.below(new_size - old_size + 1))
   }
+}
 
-  recovered = Volume.recover(crashed, update)
-  expect recovered.image() == volume.image()
-  plain.write_pages(edit stored, update.pages())
-  expect stored == volume.image()
+// Now and then, the history goes on from the recovered volume.
+fn save_in_place(edit volume: Volume, edit stored: List<u8>, edit rng: random.Rng) {
+  new_size = volume.image().size
+  recovered = save_and_check(edit volume, edit stored, (edit crashed, pages) => {
+    crash_at_random(edit crashed, pages, new_size, edit rng)
+  })
+
   if rng.below(4) == 0 { volume = recovered }
 }
 

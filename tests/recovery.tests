@@ -1,11 +1,10 @@
 // Finishing a save that was interrupted, and refusing an image that the update doesn't belong to.
 import pastless { DamagedUpdate, Page, Settings, Update, Volume, WrongImage }
+import ./helpers { add_a_then_c, just_a, new_volume, take_pages }
 import ./plain
-import ./updates { add_a_then_c, new_volume, take_pages }
 
 test "recovery gives the update's volume, whatever its pages held" {
-  var volume = new_volume()
-  volume.create("a", "one")
+  var volume = new_volume(8, just_a)
   take_pages(edit volume, [192, 704])
   var stored = copy volume.image()
   volume.create("h", "two")
@@ -29,7 +28,7 @@ test "recovery gives the update's volume, whatever its pages held" {
 
 test "an image that missed an update is refused, though the result would pass the checker" {
   (_, second, _) = add_a_then_c()
-  var stored = copy new_volume().image()
+  var stored = copy new_volume(8).image()
   expect Volume.recover(stored, second) fails WrongImage {}
   plain.write_pages(edit stored, second.pages())
   expect Volume.open(stored).paths() == ["c"]
@@ -47,16 +46,14 @@ test "so is one that has changed since, is too long, or lacks a page that the up
 }
 
 test "recovering with an old update brings a deleted tip back, as README.md warns" {
-  var volume = new_volume()
-  volume.create("a", "one")
+  var volume = new_volume(8, just_a)
   kept = volume.take_update()
   volume.remove("a")
   expect Volume.recover(volume.image(), kept).read("a") == "one".bytes
 }
 
 test "an image that was cut short is accepted just if the update holds all that's missing" {
-  var volume = new_volume()
-  volume.create("a", "one")
+  var volume = new_volume(8, just_a)
   kept = copy volume.image()
   take_pages(edit volume, [192, 704])
   volume.create("h", "two")
@@ -78,13 +75,12 @@ test "an image that was cut short is accepted just if the update holds all that'
 }
 
 test "an update that holds every page needs none of the image" {
-  var volume = Volume.new(Settings { block_count: 1, block_size: 64 })
-  volume.create("a", "one")
+  var volume = new_volume(1, just_a)
   expect Volume.recover([], volume.take_update()).image() == volume.image()
 }
 
 test "a forged update can't have an image lengthened by more than the pages that it holds" {
-  volume = new_volume()
+  volume = new_volume(8)
   largest = Settings { block_count: 1 << 31, block_size: 1 << 16 }
   offsets = [0, largest.image_size() - (1 << 16)]
   pages = offsets.map(offset => Page { offset, bytes: List.filled(1 << 16, u8(0)) })
@@ -124,7 +120,7 @@ test "a crash can destroy the header, if it shares a page with a tag" {
 }
 
 test "a forged update can't bring in an image that fails the checker" {
-  volume = new_volume()
+  volume = new_volume(8)
   var marked = copy volume.image()
   marked[each(0, 8, 12, 40, 300, 831)] = 1
   pages = plain.changed_pages(volume.settings(), volume.image(), marked)
@@ -136,7 +132,7 @@ test "a forged update can't bring in an image that fails the checker" {
 }
 
 test "nor can it cut an image into pages of another size" {
-  volume = new_volume()
+  volume = new_volume(8)
   other = Volume.new(Settings { block_count: 1, block_size: 416 })
   expect other.image().size == volume.image().size
   var body = plain.update_bytes(other.settings(), volume.image(), [])

@@ -3,10 +3,10 @@ import codec
 import pastless { Mismatch, Settings, Update, Volume }
 import sha256
 import sim
+import ./helpers { just_a, new_volume, offsets_of, save_and_check, take_pages }
 import ./plain
-import ./updates { new_volume, take_pages }
 
-fn offsets(update: Update) -> List<Size> { update.pages().map(page => page.offset) }
+const a_and_secret: List<(Text, Text)> = [("a", "one"), ("b", "secret")]
 
 fn save(edit volume: Volume, edit stored: List<u8>) {
   plain.write_pages(edit stored, volume.take_update().pages())
@@ -27,7 +27,7 @@ test "a tip that's removed after the image was stored whole doesn't stay in it" 
   plain.write_pages(edit stored, update.pages())
   expect not stored.contains("secret")
   expect stored == volume.image()
-  expect offsets(update) == [4096, 20_480, 937_984, 2_990_080]
+  expect offsets_of(update) == [4096, 20_480, 937_984, 2_990_080]
 }
 
 test "nor does one that's undone by going back to a copy or a backup" {
@@ -54,20 +54,12 @@ test "nor does one that's undone by going back to a copy or a backup" {
 
   plain.write_pages(edit stored, update.pages())
   expect stored == volume.image()
-  expect offsets(update) == [0, 57_344, 188_416]
-}
-
-fn nine_blocks_with_a() -> Volume {
-  var volume = Volume.new(Settings { block_count: 9, block_size: 64 })
-  volume.create("a", "one")
-  volume
+  expect offsets_of(update) == [0, 57_344, 188_416]
 }
 
 fn update_over_eight_blocks(deleted: Str) -> Update {
-  var smaller = new_volume(), volume = nine_blocks_with_a()
-  smaller.create("a", "one")
-  smaller.create("b", deleted)
-  var stored = copy smaller.image()
+  var volume = new_volume(9, just_a)
+  var stored = copy new_volume(8, [("a", "one"), ("b", deleted)]).image()
   expect stored.size == 832
   volume.show_stored(stored)
   update = take_pages(edit volume, [0, 192, 256, 704, 768, 832])
@@ -82,20 +74,20 @@ test "the shown image may have fewer blocks, and its contents leave no mark on t
 }
 
 test "it needn't pass the checker, and the last that's shown counts" {
-  var volume = nine_blocks_with_a(), damaged = copy volume.image()
+  var volume = new_volume(9, just_a), damaged = copy volume.image()
   damaged[320] = 1
   expect Volume.open(damaged) fails :differs(320)
   volume.show_stored(damaged)
   take_pages(edit volume, [320])
   take_pages(edit volume, [])
 
-  volume.show_stored(if each(true, false) { damaged } else { copy new_volume().image() })
-  volume.show_stored(nine_blocks_with_a().image())
+  volume.show_stored(if each(true, false) { damaged } else { copy new_volume(8).image() })
+  volume.show_stored(new_volume(9, just_a).image())
   take_pages(edit volume, [])
 }
 
 test "an image with the wrong header or length is refused, and changes nothing" {
-  var volume = nine_blocks_with_a()
+  var volume = new_volume(9, just_a)
   own = copy volume.image()
   settings = volume.settings()
   refused: List<(List<u8>, Mismatch)> = [
@@ -105,7 +97,7 @@ test "an image with the wrong header or length is refused, and changes nothing" 
     (Volume.new(Settings { ..settings, salt: [1; 16] }).image(), :other_salt),
     (own[..895], :wrong_size(896)),
     (own + [0], :wrong_size(896)),
-    (new_volume().image() + own[832..], :wrong_size(832)),
+    (new_volume(8).image() + own[832..], :wrong_size(832)),
     (own.replace("PASTLES1", "PASTLES2"), :bad_header),
     ([], :bad_header),
   ]
@@ -126,7 +118,7 @@ fn refusal(edit volume: Volume, image: [u8]) -> Text? {
 }
 
 test "a shown image with several faults is refused for the first, which the message names" {
-  var volume = Volume.new(Settings { block_count: 9, block_size: 64 })
+  var volume = new_volume(9)
   larger = Settings { block_count: 16, block_size: 64 }
   salted = Settings { ..larger, salt: [1; 16] }
   foreign = copy Volume.new(Settings { ..salted, block_size: 32 }).image()
@@ -140,17 +132,9 @@ test "a shown image with several faults is refused for the first, which the mess
     == "the stored image has 16 blocks, which is more than the volume"
 }
 
-fn image_with_secret(block_count: Int) -> List<u8> {
-  var volume = Volume.new(Settings { block_count, block_size: 64 })
-  volume.create("a", "one")
-  volume.create("b", "secret")
-  volume.image()
-}
-
 test "growing doesn't undo showing" {
-  var volume = new_volume()
-  volume.create("a", "one")
-  volume.show_stored(image_with_secret(8))
+  var volume = new_volume(8, just_a)
+  volume.show_stored(new_volume(8, a_and_secret).image())
   volume.grow(9)
   bytes = take_pages(edit volume, [0, 192, 256, 704, 768, 832]).to_bytes()
   expect bytes.size == 544 and codec.hex(sha256.sha256(bytes)).starts_with("a0712869ee154904")
@@ -158,9 +142,8 @@ test "growing doesn't undo showing" {
 }
 
 test "a backup from before growing can be saved, once it has grown as large as the stored image" {
-  var backup = new_volume()
-  backup.create("a", "one")
-  var volume = Volume.open(backup.image()), stored = image_with_secret(10)
+  var volume = Volume.open(new_volume(8, just_a).image())
+  var stored = copy new_volume(10, a_and_secret).image()
   expect volume.show_stored(stored) fails :more_blocks(10)
   volume.grow(10)
   volume.show_stored(stored)
@@ -169,10 +152,9 @@ test "a backup from before growing can be saved, once it has grown as large as t
 }
 
 test "a refused image doesn't undo showing an earlier one" {
-  var volume = new_volume()
-  volume.create("a", "one")
+  var volume = new_volume(8, just_a)
   _ = volume.take_update()
-  volume.show_stored(image_with_secret(8))
+  volume.show_stored(new_volume(8, a_and_secret).image())
   expect volume.show_stored([]) fails :bad_header
   take_pages(edit volume, [256, 768])
 }
@@ -221,16 +203,9 @@ test "whatever was stored, a save writes just the pages that differ, and leaves 
       :grow => volume.grow(volume.settings().block_count + 1)
       :keep_copy => kept = copy volume
       :diverge(how) => diverge(edit volume, edit stored, kept, how)
-      :save => {
-        update = volume.take_update()
-        pages = plain.changed_pages(volume.settings(), stored, volume.image())
-        expect offsets(update) == pages.map(page => page.offset)
-        expect update.to_bytes() == plain.update_bytes(volume.settings(), volume.image(), pages)
-        plain.write_pages(edit stored, update.pages().first_items(step % 4))
-        expect Volume.recover(stored, update).image() == volume.image()
-        plain.write_pages(edit stored, update.pages())
-        expect stored == volume.image()
-      }
+      :save => _ = save_and_check(edit volume, edit stored, (edit crashed, pages) => {
+        plain.write_pages(edit crashed, pages.first_items(step % 4))
+      })
     }
   }
 }

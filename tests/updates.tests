@@ -1,21 +1,10 @@
-// Taking and keeping updates. The volume has five pages of header and tags, and then eight slots.
-import pastless { DamagedUpdate, Page, Settings, Update, Volume }
+// Taking and keeping updates.
+import pastless { DamagedUpdate, Page, Update, Volume }
+import ./helpers { add_a_then_c, just_a, new_volume, take_pages }
 import ./plain
 
-pub fn new_volume() -> Volume { Volume.new(Settings { block_count: 8, block_size: 64 }) }
-
-// Takes an update, which has to hold the image's pages at just these offsets.
-pub fn take_pages(edit volume: Volume, offsets: [Size]) -> ignorable Update {
-  before = copy volume.image()
-  update = volume.take_update()
-  expect volume.image() == before
-  expect update.pages().map(page => page.offset) == offsets
-  for page in update.pages() { expect page.bytes == before[page.offset..][..64] }
-  update
-}
-
 test "an update has the pages that changed since the last, and later calls don't alter it" {
-  var volume = new_volume()
+  var volume = new_volume(8)
   expect volume.image().size == 832
   take_pages(edit volume, [])
   volume.create("a", "one")
@@ -27,9 +16,8 @@ test "an update has the pages that changed since the last, and later calls don't
 }
 
 test "updates follow a block that's pushed aside and shifts back" {
-  var volume = new_volume()
-  volume.create("a", "one")
-  just_a = copy volume.image()
+  var volume = new_volume(8, just_a)
+  with_a = copy volume.image()
   first = take_pages(edit volume, [192, 704])
   volume.create("h", "two")
   second = take_pages(edit volume, [192, 256, 704, 768])
@@ -37,14 +25,13 @@ test "updates follow a block that's pushed aside and shifts back" {
   third = take_pages(edit volume, [192, 256, 704, 768])
   for at in [1, 3] { expect third.pages()[at].bytes.all(byte => byte == 0) }
 
-  var stored = copy new_volume().image()
+  var stored = copy new_volume(8).image()
   for update in [first, second, third] { plain.write_pages(edit stored, update.pages()) }
-  expect stored == just_a
+  expect stored == with_a
 }
 
 test "a page that changed and changed back isn't in an update" {
-  var volume = new_volume()
-  volume.create("a", "one")
+  var volume = new_volume(8, just_a)
   take_pages(edit volume, [192, 704])
   volume.create("h", "two")
   volume.remove("h")
@@ -56,8 +43,7 @@ test "a page that changed and changed back isn't in an update" {
 }
 
 test "an opened volume's first update has what changed since it was opened" {
-  var first = new_volume()
-  first.create("a", "one")
+  var first = new_volume(8, just_a)
   var opened = Volume.open(first.image())
   opened.write("a", "one")
   opened.create("c", "three")
@@ -66,7 +52,7 @@ test "an opened volume's first update has what changed since it was opened" {
 }
 
 test "an update's bytes show nothing of the order of the calls" {
-  var direct = new_volume(), winding = new_volume()
+  var direct = new_volume(8), winding = new_volume(8)
   direct.create("a", "one")
   direct.create("h", "two")
   winding.create("h", "two")
@@ -77,7 +63,7 @@ test "an update's bytes show nothing of the order of the calls" {
 }
 
 fn removal_of(contents: [u8]) -> Update {
-  var volume = new_volume()
+  var volume = new_volume(8)
   volume.create("a", contents)
   take_pages(edit volume, [192, 704])
   volume.remove("a")
@@ -90,18 +76,8 @@ test "an update's bytes hold nothing of what was deleted" {
   expect removal_of("one").to_bytes() == removal_of("a longer secret").to_bytes()
 }
 
-// Returns the updates that add "a" and then "c", and the image with both.
-pub fn add_a_then_c() -> (Update, Update, List<u8>) {
-  var volume = new_volume()
-  volume.create("a", "one")
-  first = take_pages(edit volume, [192, 704])
-  volume.create("c", "three")
-  second = take_pages(edit volume, [64, 384])
-  (first, second, volume.image())
-}
-
 test "bytes read back, unless they're cut short, lengthened, damaged or wiped" {
-  update = if each(true, false) { add_a_then_c().1 } else { new_volume().take_update() }
+  update = if each(true, false) { add_a_then_c().1 } else { new_volume(8).take_update() }
   bytes = update.to_bytes()
   expect Update.from_bytes(bytes).pages() == update.pages()
   for size in 0..bytes.size {
@@ -119,7 +95,7 @@ test "bytes read back, unless they're cut short, lengthened, damaged or wiped" {
 }
 
 test "a right checksum doesn't excuse pages that are misplaced, repeated or out of order" {
-  volume = new_volume()
+  volume = new_volume(8)
   (first, second) = each((0, 768), (0, 832), (0, 769), (1, 768), (64, 64), (128, 64), (0, 1 << 56))
   pages = [first, second].map(offset => Page { offset, bytes: List.filled(64, u8(1)) })
   bytes = plain.update_bytes(volume.settings(), volume.image(), pages)
