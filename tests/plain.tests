@@ -19,10 +19,7 @@ pub fn image_of(settings: Settings, files: Files) -> List<u8> {
     slots[slot] = block
   }
 
-  var image = copy "PASTLES1".bytes
-  image.put_le32(u32(settings.block_size))
-  image.put_le32(u32(settings.block_count))
-  image.extend(settings.salt)
+  var image = header_of(settings)
   for slot in slots { image.extend(slot?.tag else List.filled(32, u8(0))) }
   while image.size % settings.block_size != 0 { image.push(0) }
   for slot in slots {
@@ -51,9 +48,9 @@ pub fn write_pages(edit image: List<u8>, pages: [Page]) {
   }
 }
 
-// It writes any pages that it's given, so a test can forge an update with it.
+// The settings, the image and the pages needn't agree, so a test can forge an update with it.
 pub fn update_bytes(settings: Settings, image: [u8], pages: [Page]) -> List<u8> {
-  var bytes = concat(["PASTUPD1", image[..32], hash_of_image(settings, image)])
+  var bytes = concat(["PASTUPD1", header_of(settings), hash_of_image(settings, image)])
   bytes.put_le64(u64(pages.size))
   for page in pages {
     bytes.extend(concat([u64(page.offset).le_bytes(), page.bytes]))
@@ -63,6 +60,16 @@ pub fn update_bytes(settings: Settings, image: [u8], pages: [Page]) -> List<u8> 
 }
 
 pub fn with_checksum(bytes: [u8]) -> List<u8> { concat([bytes, sha256.sha256(bytes)]) }
+
+pub fn without_checksum(bytes: [u8]) -> List<u8> { bytes[..bytes.size - 32] }
+
+fn header_of(settings: Settings) -> List<u8> {
+  var header = copy "PASTLES1".bytes
+  header.put_le32(u32(settings.block_size))
+  header.put_le32(u32(settings.block_count))
+  header.extend(settings.salt)
+  header
+}
 
 fn hash_of_image(settings: Settings, image: [u8]) -> List<u8> {
   var queue = List<u8>()

@@ -79,16 +79,17 @@ test "an update that holds every page needs none of the image" {
   expect Volume.recover([], volume.take_update()).image() == volume.image()
 }
 
+// Returns an update with these settings in its header, this image's hash and a right checksum.
+fn forge(settings: Settings, image: [u8], pages: [Page]) -> Update {
+  Update.from_bytes(plain.update_bytes(settings, image, pages))
+}
+
 test "a forged update can't have an image lengthened by more than the pages that it holds" {
   volume = new_volume(8)
   largest = Settings { block_count: 1 << 31, block_size: 1 << 16 }
   offsets = [0, largest.image_size() - (1 << 16)]
   pages = offsets.map(offset => Page { offset, bytes: List.filled(1 << 16, u8(0)) })
-  var body = plain.update_bytes(volume.settings(), volume.image(), pages)
-  body.truncate(body.size - 32)
-  body.store_le32(16, u32(largest.block_size))
-  body.store_le32(20, u32(largest.block_count))
-  forged = Update.from_bytes(plain.with_checksum(body))
+  forged = forge(largest, volume.image(), pages)
   expect Volume.recover(volume.image(), forged) fails WrongImage {}
 }
 
@@ -124,10 +125,7 @@ test "a forged update can't bring in an image that fails the checker" {
   var marked = copy volume.image()
   marked[each(0, 8, 12, 40, 300, 831)] = 1
   pages = plain.changed_pages(volume.settings(), volume.image(), marked)
-  var body = plain.update_bytes(volume.settings(), marked, pages)
-  body.truncate(body.size - 32)
-  body[8..40].copy_from(volume.image()[..32])
-  forged = Update.from_bytes(plain.with_checksum(body))
+  forged = forge(volume.settings(), marked, pages)
   expect Volume.recover(volume.image(), forged) fails WrongImage {}
 }
 
@@ -135,10 +133,7 @@ test "nor can it cut an image into pages of another size" {
   volume = new_volume(8)
   other = Volume.new(Settings { block_count: 1, block_size: 416 })
   expect other.image().size == volume.image().size
-  var body = plain.update_bytes(other.settings(), volume.image(), [])
-  body.truncate(body.size - 32)
-  body[8..40].copy_from(other.image()[..32])
-  forged = Update.from_bytes(plain.with_checksum(body))
+  forged = forge(other.settings(), volume.image(), [])
   expect Volume.recover(volume.image(), forged) fails WrongImage {}
 }
 
@@ -146,8 +141,7 @@ test "bytes that were edited and given a new checksum give no other volume" (
   edits: List<(u8, u8)>,
 ) {
   (_, second, both) = add_a_then_c()
-  var body = second.to_bytes()
-  body.truncate(body.size - 32)
+  var body = plain.without_checksum(second.to_bytes())
   for (at, byte) in edits { body[Int(at) % body.size] = byte }
   forged = Update.from_bytes(plain.with_checksum(body)) catch _ { return }
   expect forged.to_bytes() == plain.with_checksum(body)

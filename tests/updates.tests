@@ -108,8 +108,9 @@ test "a right checksum doesn't excuse pages that are misplaced, repeated or out 
 
 test "nor does it excuse a wrong magic, setting, count, offset or length" {
   bytes = add_a_then_c().1.to_bytes()
-  body = bytes[..bytes.size - 32]
-  for at in [0, 8, 16, 72, 80] {
+  body = plain.without_checksum(bytes)
+  (magic, image_magic, block_size_and_count, page_count, first_offset) = (0, 8, 16, 72, 80)
+  for at in [magic, image_magic, block_size_and_count, page_count, first_offset] {
     for number in [1, 3, 1 << 55, u64.max_value()] {
       var forged = copy body
       forged.store_le64(at, number)
