@@ -92,13 +92,13 @@ test "every short path is accepted or refused as the rule says" {
   }
 }
 
-test "so is a path with any ASCII character in it" {
+test "a path with any ASCII character in it is accepted or refused as the rule says" {
   var volume = small_volume(1)
   letter = Char(u8(each(0..128)))
   for path in ["{letter}", "a{letter}b"] { expect_rule_for_paths(edit volume, path) }
 }
 
-test "so is any other text" (path: Text) {
+test "any text is accepted or refused as a path, as the rule says" (path: Text) {
   var volume = small_volume(path.size + 1)
   expect_rule_for_paths(edit volume, path)
 }

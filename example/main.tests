@@ -10,7 +10,7 @@ import ./faults
 const readme: [u8] = embed "../README.md"
 const source: [u8] = embed "main.stet"
 
-test "README.md shows this program" {
+test "README.md shows the example of saving in place" {
   expect readme.contains(source.replace("import pastless", "import newsroom/pastless"))
 }
 

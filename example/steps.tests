@@ -97,7 +97,7 @@ test "a tip is whole after a crash in a save that follows a larger one" {
   expect_shorter_update_to_outlast_a_crash(volume)
 }
 
-test "it's whole too if the larger one crashed at any point of its wipe" {
+test "a tip is whole after a crash anywhere in a larger save's wipe, and another in the next save" {
   _ = begin_with_long_update()
   changes = each(0..=8)
   Disk.power_loss_after = changes

@@ -5,11 +5,11 @@ import server/scenarios { CommandResult, main_host, run_command }
 const readme: [u8] = embed "../README.md"
 const source: [u8] = embed "whole.stet"
 
-test "README.md shows this program" {
+test "README.md shows the first example" {
   expect readme.contains(source.replace("import pastless", "import newsroom/pastless"))
 }
 
-test "it prints its tip, and only the owner can read the file that it saves" with scenarios {
+test "the first example prints its tip, and only the owner can read its file" with scenarios {
   scenarios.run(main, autostart: false, () => {
     expect run_command("")
       == CommandResult { stdout: "true\nThe contract was signed before the bids came in.\n" }

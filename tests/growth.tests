@@ -54,7 +54,7 @@ test "the sizes that a volume had on the way leave no mark" {
   expect volume.image() == new_volume(16, a_and_h).image()
 }
 
-test "the same count does nothing, and a smaller one is refused though the files would fit" {
+test "growing to the same count does nothing, and to fewer is refused though the files would fit" {
   var volume = new_volume(8, just_a)
   before = copy volume.image()
   count = each(8, 7, 1)
@@ -64,14 +64,14 @@ test "the same count does nothing, and a smaller one is refused though the files
   expect "{CannotShrink {}}" == "the volume already has more blocks than that"
 }
 
-test "the next update has the pages that differ, and every added page, even one of zeros" {
+test "the update after growing has the pages that differ, and every added page, even one of zeros" {
   var volume = new_volume(8)
   volume.grow(10)
   take_pages(edit volume, [0, 832, 896, 960])
   take_pages(edit volume, [])
 }
 
-test "it's measured from the last update, whatever sizes and files came and went since" {
+test "an update is measured from the last, whatever sizes and files came and went since" {
   var direct = new_volume(8, a_and_h)
   _ = direct.take_update()
   var winding = copy direct, stored = copy direct.image()

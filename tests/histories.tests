@@ -170,7 +170,7 @@ test "after any history, the image is the plain one for the files that are left"
   expect_agreement(Settings { block_count, block_size, salt }, calls)
 }
 
-test "that also holds for a volume that grows along the way" (
+test "after any history with growing, the image is the plain one for the files that are left" (
   block_count: SlotCount,
   block_size: SmallBlock,
   salt: [u8; 16],
@@ -194,21 +194,21 @@ fn random_call(edit rng: random.Rng) -> Call {
   }
 }
 
-test "that also holds through a long history" {
+test "the image is the plain one all through a long history" {
   block_count = each(7, 16, 40)
   var rng = random.new(block_count)
   calls = List.filled_by(1000, _ => random_call(edit rng))
   expect_agreement(Settings { block_count, block_size: 32 }, calls)
 }
 
-test "that also holds for blocks of the default size, and up to the largest" {
+test "the image is the plain one with blocks of the default size, and up to the largest" {
   block_size = each(512, 4096, 5000, 1 << 16)
   var rng = random.new(block_size)
   calls = List.filled_by(60, _ => random_call(edit rng))
   expect_agreement(Settings { block_count: 12, block_size }, calls, block_size / 32 + 1)
 }
 
-test "that also holds for a volume that starts with one block, and grows slowly enough to fill" {
+test "the image is the plain one as a volume grows from one block, slowly enough to fill" {
   block_size = each(32, 47, 4096, 1 << 16)
   var rng = random.new(block_size)
   calls = List.filled_by(if block_size < 4096 { 400 } else { 40 }, _ => random_call(edit rng))

@@ -108,7 +108,7 @@ test "at moderate fullness a block moves few others, in a small volume or a larg
   expect to_remove == to_add
 }
 
-test "that also holds for each block of a larger file" {
+test "at moderate fullness each block of a larger file moves few others" {
   (percent, limit_per_1000) = each((50, 750), (75, 2750))
   var volume = filled_volume(30_000, percent), to_add = 0, to_remove = 0
   for n in 0..100 {

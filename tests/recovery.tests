@@ -34,7 +34,7 @@ test "an image that missed an update is refused, though the result would pass th
   expect Volume.open(stored).paths() == ["c"]
 }
 
-test "so is one that has changed since, is too long, or lacks a page that the update lacks too" {
+test "recovery refuses an image that has changed, is too long, or lacks more than the update holds" {
   (first, second, both) = add_a_then_c()
   expect Volume.recover(both, second).image() == both
   expect Volume.recover(both, first) fails WrongImage {}
@@ -129,7 +129,7 @@ test "a forged update can't bring in an image that fails the checker" {
   expect Volume.recover(volume.image(), forged) fails WrongImage {}
 }
 
-test "nor can it cut an image into pages of another size" {
+test "a forged update can't cut an image into pages of another size" {
   volume = new_volume(8)
   other = Volume.new(Settings { block_count: 1, block_size: 416 })
   expect other.image().size == volume.image().size
@@ -149,7 +149,7 @@ test "bytes that were edited and given a new checksum give no other volume" (
   expect recovered.image() == both
 }
 
-test "the two refusals say which they are" {
+test "a damaged update and a wrong image each say which they are" {
   expect "{DamagedUpdate {}}" == "the bytes aren't a whole, undamaged update"
   expect "{WrongImage {}}" == "the update doesn't turn this image into the one it was taken from"
 }

@@ -30,7 +30,7 @@ test "a tip that's removed after the image was stored whole doesn't stay in it" 
   expect offsets_of(update) == [4096, 20_480, 937_984, 2_990_080]
 }
 
-test "nor does one that's undone by going back to a copy or a backup" {
+test "a tip that's undone by going back to a copy or a backup doesn't stay in the stored image" {
   var volume = Volume.new(Settings { block_count: 64 })
   var stored = copy volume.image()
   volume.create("tips/harbor", "kept")
@@ -73,7 +73,7 @@ test "the shown image may have fewer blocks, and its contents leave no mark on t
     == update_over_eight_blocks("another").to_bytes()
 }
 
-test "it needn't pass the checker, and the last that's shown counts" {
+test "a shown image needn't pass the checker, and the last that's shown counts" {
   var volume = new_volume(9, just_a), damaged = copy volume.image()
   damaged[320] = 1
   expect Volume.open(damaged) fails :differs(320)

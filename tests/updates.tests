@@ -76,7 +76,7 @@ test "an update's bytes hold nothing of what was deleted" {
   expect removal_of("one").to_bytes() == removal_of("a longer secret").to_bytes()
 }
 
-test "bytes read back, unless they're cut short, lengthened, damaged or wiped" {
+test "an update's bytes read back, unless they're cut short, lengthened, damaged or wiped" {
   update = if each(true, false) { add_a_then_c().1 } else { new_volume(8).take_update() }
   bytes = update.to_bytes()
   expect Update.from_bytes(bytes).pages() == update.pages()
@@ -106,7 +106,7 @@ test "a right checksum doesn't excuse pages that are misplaced, repeated or out 
   }
 }
 
-test "nor does it excuse a wrong magic, setting, count, offset or length" {
+test "a right checksum doesn't excuse a wrong magic, setting, count, offset or length" {
   bytes = add_a_then_c().1.to_bytes()
   body = plain.without_checksum(bytes)
   (magic, image_magic, block_size_and_count, page_count, first_offset) = (0, 8, 16, 72, 80)
