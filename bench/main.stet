@@ -1,6 +1,8 @@
 // Times a volume at several levels of fullness, and counts the blocks that its calls move.
 //     bench [BLOCK_COUNT [BLOCK_SIZE]]
-import pastless { BlockCount, BlockSize, Settings, Volume }
+import pastless {
+  BlockCount, BlockSize, CannotShrink, Damage, Problem, Settings, Volume, WrongImage,
+}
 
 const trials = 20_000
 
@@ -24,7 +26,7 @@ fn numbers_given() -> List<Int>? {
   numbers
 }
 
-fn timed(work: fn() fails pastless.Problem | pastless.Damage | pastless.WrongImage) -> Duration {
+fn timed(work: fn() fails Problem | Damage | WrongImage | CannotShrink) -> Duration {
   start = Clock.monotonic()
   work()
   Clock.monotonic() - start
@@ -72,15 +74,25 @@ fn measure_many_files(settings: Settings) {
   Console.print("check: {timed(() => volume.check())}")
 }
 
-// Saves one tip at a time in a half-full volume.
-fn measure_updates(settings: Settings) {
-  making = timed(() => _ = Volume.new(settings))
+fn half_block_tip(settings: Settings) -> List<u8> {
+  List.filled(settings.block_size / 2 - 16, u8('x'))
+}
+
+fn half_full_volume(settings: Settings) -> Volume {
   var volume = Volume.new(settings)
-  tip = List.filled(settings.block_size / 2 - 16, u8('x'))
+  tip = half_block_tip(settings)
   while volume.free_blocks() > settings.block_count / 2 {
     volume.create("{volume.free_blocks()}", tip)
   }
 
+  volume
+}
+
+// Saves one tip at a time in a half-full volume.
+fn measure_updates(settings: Settings) {
+  making = timed(() => _ = Volume.new(settings))
+  var volume = half_full_volume(settings)
+  tip = half_block_tip(settings)
   saving_all = timed(() => _ = volume.take_update().to_bytes())
   var saving = 0s, bytes = 0
   for n in 0..trials {
@@ -105,18 +117,13 @@ fn measure_updates(settings: Settings) {
 // Doubles a half-full volume, and takes the update that follows.
 fn measure_growth(settings: Settings) {
   doubled = BlockCount.of(2 * settings.block_count) else return
-  var volume = Volume.new(settings)
-  tip = List.filled(settings.block_size / 2 - 16, u8('x'))
-  while volume.free_blocks() > settings.block_count / 2 {
-    volume.create("{volume.free_blocks()}", tip)
-  }
-
+  var volume = half_full_volume(settings)
   _ = volume.take_update()
-  start = Clock.monotonic()
-  volume.grow(doubled)
-  grown = Clock.monotonic()
-  mebibytes = (volume.take_update().pages().size * settings.block_size) >> 20
-  Console.print("double {grown - start}, its update {Clock.monotonic() - grown}, {mebibytes} MiB")
+  growing = timed(() => volume.grow(doubled))
+  var pages = 0
+  updating = timed(() => pages = volume.take_update().pages().size)
+  mebibytes = (pages * settings.block_size) >> 20
+  Console.print("double {growing}, its update {updating}, {mebibytes} MiB")
 }
 
 // The worst case is a file that takes the last free block.

@@ -1,6 +1,7 @@
 // Taking a half-full volume of 1 GiB to 2 GiB has to take under ten seconds. So does adding one
 // block to a full one, which leaves the layout at its most crowded.
 import pastless { BlockCount, Settings, Volume }
+import ./filling { fill_up }
 
 const block_count = 1 << 18
 
@@ -27,8 +28,7 @@ fn double_half_full() {
 
 fn add_block_to_full() {
   var volume = with_tips(block_count)
-  volume.create("filler", List.filled(volume.free_blocks() * 4096 - 22, u8('#')))
-  if volume.free_blocks() != 0 { panic("the volume should be full") }
+  fill_up(edit volume, "filler")
   grow_in_time(edit volume, block_count + 1)
   volume.create("last", "x")
   for number in 0..block_count / 2 {

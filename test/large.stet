@@ -2,6 +2,7 @@
 // in place as it goes.
 import pastless { Settings, Update, Volume }
 import random
+import ./filling { fill_up }
 
 const settings = Settings { block_count: 1 << 16 }
 const file_count = 15_000
@@ -37,9 +38,7 @@ fn winding_history() -> Volume {
     save(edit volume, edit stored)
   }
 
-  // This takes the last free block.
-  volume.create("filler", List.filled(volume.free_blocks() * 4096 - 22, u8('#')))
-  if volume.free_blocks() != 0 { panic("the volume should be full") }
+  fill_up(edit volume, "filler")
   volume.check()
   save(edit volume, edit stored)
   if stored != volume.image() { panic("the updates missed a change") }
