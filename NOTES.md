@@ -1,7 +1,7 @@
 # Notes
 
 ## Open questions about the spec
-None.
+- Should rule 13 cover a crash that spoils a whole sector, when blocks are smaller than the disk's sectors? That may be past recovery today, and README.md gives it as a limit.
 
 ## Rules that must always hold
 1. Two volumes with the same settings, paths and contents are identical byte for byte, whatever their histories, even if one grew to that size.

@@ -8,13 +8,16 @@ import system { FakeDisk, Rewind }
 import ./faults
 
 const readme: [u8] = embed "../README.md"
-const source: [u8] = embed "main.stet"
-
-test "README.md shows the example of saving in place" {
-  expect readme.contains(source.replace("import pastless", "import newsroom/pastless"))
-}
 
 fn with_desk(scene: fn()) { scenarios.run(main, autostart: false, scene) }
+
+test "README.md shows what the saving example prints" with scenarios {
+  commands = [`tips/harbor "Ask about the bids."`, `tips/mayor "Follow the money."`, "tips/harbor"]
+  with_desk(() => {
+    runs = commands.map(command => "$ stet run -- {command}\n{run_command(command).stdout}")
+    expect readme.contains("{runs.join("")}```")
+  })
+}
 
 test "a deleted tip is in none of the files, and the image is as it was before" with scenarios {
   with_desk(() => {
